@@ -42,6 +42,9 @@ pub fn Slot.reserved(self, at: Duration) -> Int {
   }
 }
 
+// What's still reserved once the surge is over.
+pub fn Slot.settled(self) -> Int { if @load is :idle { @profile.idle } else { @profile.stress } }
+
 pub spec fn predicted_draw(schedule: [Slot], at: Duration) -> Int {
   schedule.sum(slot => slot.predicted(at))
 }
