@@ -1,0 +1,144 @@
+// One node's burn-in: when its child has hung or run long enough, and what each exit means.
+
+pub data Rules { duration: Duration, restarts: Size, hang_after: Duration }
+
+// A `deadline` is when the child counts as hung.
+pub type Phase =
+  | waiting
+  | starting(deadline: Duration)  // The child hasn't printed anything yet.
+  | running(since: Duration, deadline: Duration)
+  | finishing(ran: Duration, deadline: Duration)  // It has been asked to exit.
+  | killing(ran: Duration)
+  | restarting
+  | passed
+  | failed
+  | stuck  // The child outlived its kill, so the node can't be restarted.
+
+pub table Phase.has_child(self) -> Bool {
+  :starting(_) or :running(_, _) or :finishing(_, _) or :killing(_) => true
+  :waiting or :restarting or :passed or :failed or :stuck           => false
+}
+
+pub type Status = exited(Int) | killed(Int) | not_started(Text) | never_exited
+pub type Ending = full_duration | early | hung
+
+// What became of one child.
+pub data Attempt { ending: Ending, ran: Duration, status: Status }
+
+pub spec fn is_clean_run(attempt: Attempt, duration: Duration) -> Bool {
+  attempt.ending is :full_duration and attempt.ran >= duration and attempt.status is :exited(0)
+}
+
+// What has to be done to a child.
+pub type Order = ask_to_exit | kill
+
+pub type Node {
+  pub readonly name: Text,
+  pub readonly rules: Rules,
+  pub readonly phase: Phase = :waiting,
+  pub readonly attempts: List<Attempt> = [],
+}
+  // A node has passed exactly if one child ran the full duration and exited cleanly.
+  claim (@phase is :passed) == @attempts.any(attempt => is_clean_run(attempt, @rules.duration))
+  claim if @phase is :finishing(ran, _) { ran >= @rules.duration }
+  // It gets all of its restarts and no more, and a failed node has a status for each child.
+  claim match @phase {
+    :waiting => @attempts.size == 0
+    :restarting => 1 <= @attempts.size <= @rules.restarts
+    :failed => @attempts.size == @rules.restarts + 1
+    :passed | :stuck => 1 <= @attempts.size <= @rules.restarts + 1
+    else => @attempts.size <= @rules.restarts
+  }
+
+pub fn Node.new(name: Str, rules: Rules) -> Node { Node { name, rules } }
+
+// How many children were started after the first.
+pub fn Node.restarts(self) -> Int {
+  claim 0 <= result <= @rules.restarts
+
+  if @phase is :waiting or @phase.has_child() { @attempts.size } else { @attempts.size - 1 }
+}
+
+// True from the moment of a failure until the replacement starts.
+pub fn Node.is_owed_restart(self) -> Bool {
+  @phase is :restarting or (@phase is :killing(_) and @attempts.size < @rules.restarts)
+}
+
+pub fn Node.start(edit self, now: Duration) {
+  require @phase is :waiting | :restarting
+  claim @phase is :starting(_) and @attempts == old @attempts
+
+  @phase = :starting(now + @rules.hang_after)
+}
+
+// The child has printed something.
+pub fn Node.hear(edit self, now: Duration) {
+  // Each child's burn-in starts over, from when it's first heard.
+  claim if old @phase is :starting(_) { @phase is :running(since, _) and since == now }
+  claim if old @phase is :running(began, _) { @phase is :running(since, _) and since == began }
+  claim @attempts == old @attempts
+
+  match @phase {
+    :starting(_) => @phase = :running(now, now + @rules.hang_after)
+    :running(since, _) => @phase = :running(since, now + @rules.hang_after)
+    else => {}  // Printing doesn't excuse a child from exiting.
+  }
+}
+
+// When `check` will have an order, unless the child is heard from first.
+pub fn Node.next_check(self) -> Duration? {
+  match @phase {
+    :starting(deadline) | :finishing(_, deadline) => deadline
+    :running(since, deadline) => min(since + @rules.duration, deadline)
+    :waiting | :killing(_) | :restarting | :passed | :failed | :stuck => none
+  }
+}
+
+// Judges a child that was still alive at `alive_at`, and whose output up to then has been heard.
+pub fn Node.check(edit self, alive_at: Duration, now: Duration) -> Order? {
+  claim (result is some(:ask_to_exit))
+    == (old @phase is :running(since, deadline)
+      and alive_at < deadline
+      and alive_at - since >= @rules.duration)
+  claim @attempts == old @attempts
+
+  match @phase {
+    :starting(deadline) if alive_at >= deadline => @phase = :killing(0s)
+    :finishing(ran, deadline) if alive_at >= deadline => @phase = :killing(ran)
+    :running(since, deadline) if alive_at >= deadline => @phase = :killing(alive_at - since)
+    :running(since, _) if alive_at - since >= @rules.duration => {
+      @phase = :finishing(alive_at - since, now + @rules.hang_after)
+      return :ask_to_exit
+    }
+    else => return none
+  }
+
+  :kill
+}
+
+pub fn Node.end_attempt(edit self, status: Status, now: Duration) {
+  require @phase.has_child()
+
+  // Every exit status is kept, in order.
+  claim @attempts.map(attempt => attempt.status)
+    == (old @attempts).map(attempt => attempt.status) + [status]
+  claim (@phase is :passed) == (old @phase is :finishing(_, _) and status is :exited(0))
+  claim (@phase is :stuck) == (status is :never_exited)
+  claim @phase is :passed | :stuck | :restarting | :failed
+
+  attempt = match @phase {
+    :starting(_) => Attempt { ending: :early, ran: 0s, status }
+    :running(since, _) => Attempt { ending: :early, ran: now - since, status }
+    :finishing(ran, _) => Attempt { ending: :full_duration, ran, status }
+    :killing(ran) => Attempt { ending: :hung, ran, status }
+    else => panic("the node has a child")
+  }
+
+  @phase = match status {
+    :exited(0) if attempt.ending is :full_duration => :passed
+    :never_exited => :stuck
+    else => if @attempts.size < @rules.restarts { :restarting } else { :failed }
+  }
+
+  @attempts.push(attempt)
+}

@@ -1,0 +1,78 @@
+const rules = Rules { duration: 20s, restarts: 1, hang_after: 15s }
+
+// A node whose child was started at 0s, and heard from at 1s and 10s.
+fn running_node() -> Node {
+  var node = Node.new("a", rules)
+  node.start(0s)
+  node.hear(1s)
+  node.hear(10s)
+  node
+}
+
+test "the duration counts from the child's first output" {
+  var node = running_node()
+  expect node.next_check() == 21s
+  expect node.check(21s - 1us, 21s) is none
+  expect node.check(21s, 21s) == :ask_to_exit
+  node.end_attempt(:exited(0), 22s)
+  expect node.phase == :passed and node.restarts() == 0
+}
+
+test "a clean exit is a failure if nobody asked for it, even if it's seen late" {
+  var node = running_node()
+  node.end_attempt(:exited(0), each(5s, 1h))
+  expect node.phase == :restarting and node.attempts[0].ending == :early
+}
+
+test "a bad exit after the full duration is a failure" {
+  var node = running_node()
+  expect node.check(21s, 21s) == :ask_to_exit
+  node.end_attempt(each(:exited(1), :killed(15)), 22s)
+  expect node.phase == :restarting
+}
+
+test "a child that never prints has hung" {
+  var node = Node.new("a", rules)
+  node.start(0s)
+  expect node.check(15s - 1us, 15s) is none
+  expect node.check(15s, 15s) == :kill and node.is_owed_restart()
+}
+
+test "a silent child has hung, even if its time is up and it then exits cleanly" {
+  var node = running_node()
+  expect node.check(25s, 25s) == :kill
+  node.hear(25s)
+  node.end_attempt(:exited(0), 25s)
+  expect node.attempts == [Attempt { ending: :hung, ran: 24s, status: :exited(0) }]
+  expect node.phase == :restarting
+}
+
+test "a child that goes on printing instead of exiting has hung" {
+  var node = running_node()
+  expect node.check(21s, 22s) == :ask_to_exit
+  node.hear(36s)
+  expect node.check(36s, 36s) is none
+  expect node.check(37s, 37s) == :kill
+}
+
+test "a restart begins the burn-in again, and the last failure is final" {
+  var node = running_node()
+  node.end_attempt(:exited(3), 19s)
+  expect node.restarts() == 0
+
+  node.start(19s)
+  node.hear(20s)
+  expect node.restarts() == 1 and node.check(30s, 30s) is none
+  expect node.check(35s, 35s) == :kill and not node.is_owed_restart()
+
+  node.end_attempt(:killed(9), 35s)
+  expect node.phase == :failed and node.restarts() == 1
+  expect node.attempts.map(attempt => attempt.status) == [:exited(3), :killed(9)]
+}
+
+test "a child that outlives its kill isn't replaced" {
+  var node = running_node()
+  expect node.check(25s, 25s) == :kill
+  node.end_attempt(:never_exited, 35s)
+  expect node.phase == :stuck and not node.is_owed_restart()
+}
