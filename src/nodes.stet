@@ -49,6 +49,7 @@ pub type Node {
     :passed | :stuck => 1 <= @attempts.size <= @rules.restarts + 1
     else => @attempts.size <= @rules.restarts
   }
+  claim every method { @rules == old @rules }
 
 pub fn Node.new(name: Str, rules: Rules) -> Node { Node { name, rules } }
 

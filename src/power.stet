@@ -42,8 +42,14 @@ pub fn Slot.reserved(self, at: Duration) -> Int {
   }
 }
 
+pub fn Slot.surge_end(self) -> Duration? {
+  if @load is :running(end) { end } else { none }
+}
+
 // What's still reserved once the surge is over.
-pub fn Slot.settled(self) -> Int { if @load is :idle { @profile.idle } else { @profile.stress } }
+pub fn Slot.settled(self) -> Int {
+  if @load is :idle { @profile.idle } else { @profile.stress }
+}
 
 pub spec fn predicted_draw(schedule: [Slot], at: Duration) -> Int {
   schedule.sum(slot => slot.predicted(at))

@@ -17,6 +17,7 @@ pub type Schedule {
   claim every at: Duration {
     if at >= @now { predicted_draw(@slots, at) <= @breaker }
   }
+  claim every method { @breaker == old @breaker }
 
 // Returns none if the rack would trip the breaker while idle.
 pub fn Schedule.new(profiles: [Profile], breaker: Watts) -> Schedule? {

@@ -1,0 +1,148 @@
+// The whole rack's burn-in. It ties each node's phase to its power, and decides who starts next.
+// It uses no ports: the runner tells it what happened, and carries out what it decides.
+import ./nodes { Node, Order, Phase, Rules, Status }
+import ./power { Load, Profile, Watts, admits }
+import ./schedule { Reservation, Schedule }
+
+pub data Server { name: Text, profile: Profile }
+
+// Why a rack can't be burned in on this breaker.
+pub type Unfit = too_much_at_idle | never_fits(name: Text)
+
+// The load that the schedule has to count for a node in each phase.
+spec fn is_accounted_for(phase: Phase, load: Load) -> Bool {
+  match phase {
+    :waiting | :passed | :failed => load is :idle
+    :starting(_) => load is :starting
+    :running(_, _) | :finishing(_, _) => load is :running(_)
+    :killing(_) | :stuck => load is :starting | :running(_)
+    :restarting => load is :kept
+  }
+}
+
+// The three lists are in the rack's order, and a node is known by its position.
+pub type BurnIn {
+  pub readonly nodes: List<Node>,
+  pub readonly schedule: Schedule,
+  reservations: List<Reservation?>,
+}
+  claim @nodes.size == @schedule.slots.size and @nodes.size == @reservations.size
+  // Every child is counted until its exit is seen, and a restarting node keeps its power.
+  claim every node in 0..@nodes.size {
+    is_accounted_for(@nodes[node].phase, @schedule.slots[node].load)
+  }
+  claim every node in 0..@nodes.size {
+    match @reservations[node] {
+      some(reservation) => reservation.node == node and @schedule.slots[node].load is not :idle
+      none => @schedule.slots[node].load is :idle
+    }
+  }
+
+pub fn BurnIn.new(servers: [Server], breaker: Watts, rules: Rules) -> BurnIn {
+  claim if succeeds {
+    result.schedule.breaker == breaker
+      and result.schedule.slots.map(slot => slot.profile) == servers.map(server => server.profile)
+      and result.nodes.all(node => node.rules == rules and node.phase is :waiting)
+  }
+
+  schedule =
+    Schedule.new(servers.map(server => server.profile), breaker) else fail Unfit.too_much_at_idle
+  for node, server in servers {
+    if not admits(schedule.slots, breaker, node, 0s) { fail Unfit.never_fits(server.name) }
+  }
+
+  var reservations = List<Reservation?>()
+  for _ in servers { reservations.push(none) }
+  BurnIn { nodes: servers.map(server => Node.new(server.name, rules)), schedule, reservations }
+}
+
+pub fn BurnIn.advance(edit self, now: Duration) { @schedule.advance(now) }
+
+// The nodes that may start, if there's power. Fresh starts wait while any node is owed a restart,
+// or they could take the room that its surge needs.
+fn candidates(all: [Node]) -> List<Size> {
+  claim every position in result { position < all.size }
+  claim if all.any(node => node.is_owed_restart()) {
+    every position in result { all[position].phase is :restarting }
+  }
+
+  phase: Phase = if all.any(node => node.is_owed_restart()) { :restarting } else { :waiting }
+  var found = List<Size>()
+  for position, node in all {
+    if node.phase == phase { found.push(position) }
+  }
+
+  found
+}
+
+// Admits one node, whose child the caller has to start, or returns none if they all have to wait.
+pub fn BurnIn.start_next(edit self) -> Size? {
+  claim if result is some(node) { node < @nodes.size and @nodes[node].phase is :starting(_) }
+
+  // No fresh start goes ahead of a restart.
+  claim if result is some(node) and (old @nodes)[node].phase is :waiting {
+    every other in old @nodes { not other.is_owed_restart() }
+  }
+
+  node = try @schedule.next_in_line(candidates(@nodes))
+  if @reservations[node] is some(kept) {
+    if not @schedule.restart(kept) { return none }
+  } else {
+    reservation = try @schedule.reserve(node)
+    none = replace(edit @reservations[node], take reservation) else panic("it had no reservation")
+  }
+
+  @nodes[node].start(@schedule.now)
+  node
+}
+
+// The node's child has printed something. Returns when its surge ends, if that was its first
+// output.
+pub fn BurnIn.hear(edit self, node: Size) -> Duration? {
+  is_first = @nodes[node].phase is :starting(_)
+  @nodes[node].hear(@schedule.now)
+  if not is_first { return none }
+  some(reservation) = @reservations[node] else panic("a node with a child has a reservation")
+  @schedule.time_surge(reservation)
+  @schedule.slots[node].surge_end()
+}
+
+// See `Node.check`.
+pub fn BurnIn.check(edit self, node: Size, alive_at: Duration) -> Order? {
+  @nodes[node].check(alive_at, @schedule.now)
+}
+
+pub fn BurnIn.end_attempt(edit self, node: Size, status: Status) {
+  @nodes[node].end_attempt(status, @schedule.now)
+  match @nodes[node].phase {
+    :restarting => {
+      some(reservation) = @reservations[node] else panic("a node with a child has a reservation")
+      @schedule.keep(reservation)
+    }
+    :stuck => {}  // Its child may still be drawing power.
+    else => {
+      reservation = @reservations[node].take() else panic("a node with a child has a reservation")
+      @schedule.release(take reservation)
+    }
+  }
+}
+
+// The next time that a child needs checking or a surge ends, if either is to come.
+pub fn BurnIn.next_deadline(self) -> Duration? {
+  checks = @nodes.filter_map(node => node.next_check())
+  surge_ends =
+    @schedule.slots.filter_map(slot => slot.surge_end()).filter(end => end > @schedule.now)
+  (checks + surge_ends).min()
+}
+
+// Ends the burn-in, once no child is left, and returns what became of each node.
+pub fn BurnIn.finish(take self) -> List<Node> {
+  claim result == old @nodes
+
+  var schedule = take @schedule
+  for held in take @reservations {
+    if take held is some(reservation) { schedule.release(take reservation) }
+  }
+
+  take @nodes
+}

@@ -1,0 +1,125 @@
+const server = Profile { idle: 100, surge: 500, stress: 300, ramp: 10s }
+const rules = Rules { duration: 1m, restarts: 1, hang_after: 1h }
+
+fn rack_of(profiles: [Profile], breaker: Watts, limits: Rules = rules) -> BurnIn {
+  servers = List.filled_by(profiles.size, at => Server { name: "n{at}", profile: profiles[at] })
+  BurnIn.new(servers, breaker, limits)
+}
+
+// Starts the next node, and lets its surge pass.
+fn BurnIn.bring_up(edit self) -> Size? {
+  node = try @start_next()
+  @advance(try @hear(node))
+  node
+}
+
+fn refusal(profiles: [Profile], breaker: Watts) -> Unfit? {
+  _ = (rack_of(profiles, breaker) catch unfit { return unfit }).finish()
+  none
+}
+
+test "a rack is refused if a node couldn't run even alone" {
+  spiky = Profile { ..server, surge: 600 }
+  expect refusal([server, spiky], 199) == :too_much_at_idle
+  expect refusal([server, spiky], 699) == :never_fits("n1")
+  expect refusal([server, spiky], 700) is none
+}
+
+test "the second node starts when the first one's surge ends" {
+  var rack = rack_of([server, server], 800)
+  expect rack.start_next() == 0 and rack.start_next() is none
+  rack.advance(1s)
+  expect rack.hear(0) == 11s and rack.hear(0) is none and rack.next_deadline() == 11s
+  rack.advance(11s - 1us)
+  expect rack.start_next() is none
+  rack.advance(11s)
+  expect rack.start_next() == 1
+  _ = rack.finish()
+}
+
+test "a waiting node gets a failed node's power only after its last restart" {
+  var rack = rack_of([server, server], 600)
+  expect rack.bring_up() == 0
+  rack.end_attempt(0, :exited(1))
+  expect rack.bring_up() == 0 and rack.start_next() is none
+  rack.end_attempt(0, :exited(1))
+  expect rack.bring_up() == 1
+  expect rack.finish()[0].phase == :failed
+}
+
+test "nothing starts between a hang and its restart, even if there's room" {
+  var rack = rack_of([server, server], 5000)
+  expect rack.bring_up() == 0
+  rack.advance(2h)
+  expect rack.check(0, 2h) == :kill and rack.start_next() is none
+  rack.end_attempt(0, :killed(9))
+  expect rack.start_next() == 0 and rack.start_next() == 1
+  _ = rack.finish()
+}
+
+test "a restart waits for room for its surge, without holding up other restarts" {
+  flat = Profile { ..server, surge: 300 }
+  var rack = rack_of([server, flat], 600)
+  expect rack.bring_up() == 0 and rack.bring_up() == 1
+  rack.end_attempt(0, :exited(1))
+  expect rack.start_next() is none and rack.schedule.reserved() == 600
+  rack.end_attempt(1, :exited(1))
+  expect rack.bring_up() == 1 and rack.start_next() is none
+  rack.end_attempt(1, :exited(1))
+  expect rack.start_next() == 0
+  _ = rack.finish()
+}
+
+test "a child that outlives its kill keeps its power" {
+  var rack = rack_of([server, server], 600)
+  expect rack.bring_up() == 0
+  rack.advance(2h)
+  expect rack.check(0, 2h) == :kill
+  rack.end_attempt(0, :never_exited)
+  expect rack.start_next() is none and rack.next_deadline() is none
+  _ = rack.finish()
+}
+
+type Small = u8 where it <= 6
+type Step = start | hear(Small) | crash(Small) | wait(Small)
+
+fn BurnIn.take_step(edit self, step: Step) {
+  match step {
+    :start => _ = @start_next()
+    :hear(node) => _ = @hear(node % @nodes.size)
+    :wait(seconds) => @advance(@schedule.now + 1s * seconds)
+    :crash(pick) => {
+      node = pick % @nodes.size
+      if @nodes[node].phase.has_child() { @end_attempt(node, :exited(1)) }
+    }
+  }
+}
+
+// Plays healthy children until nothing is left to happen.
+fn BurnIn.run_out(edit self) {
+  loop {
+    while @start_next() is not none {}
+    for node in 0..@nodes.size { _ = @hear(node) }
+    @advance(max(@schedule.now, @next_deadline() else return))
+    for node in 0..@nodes.size {
+      if @check(node, @schedule.now) is not none { @end_attempt(node, :exited(0)) }
+    }
+  }
+}
+
+test "whatever has crashed, no node is left waiting" (
+  shapes: [(Small, Small, Small); 4],
+  spare: Small,
+  steps: List<Step>,
+) {
+  profiles = shapes.map(((surge, stress, ramp)) => {
+    Profile { idle: 1, surge: 1 + surge, stress: 1 + stress, ramp: 1s * ramp }
+  })
+
+  highest = profiles.map(profile => profile.peak()).max() else panic("there are four")
+  var rack = rack_of(profiles, 3 + highest + spare, Rules { ..rules, restarts: 2 })
+  for step in steps { rack.take_step(step) }
+  rack.run_out()
+  expect rack.schedule.reserved() == 4
+  expect rack.finish().all(node => node.phase is :passed | :failed)
+}
