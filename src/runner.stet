@@ -1,0 +1,104 @@
+// The event loop. It starts, watches and stops the children, as the BurnIn decides.
+import children { Children }
+import exec
+import tasks
+import ./burn_in { BurnIn }
+import ./nodes { Node, Status }
+import ./programs { Program }
+
+type Runner {
+  burn_in: BurnIn,
+  program: Program,
+  began: MonotonicTime,
+  // They get no input, so they need no room to queue it.
+  children: Children<Size> = Children<Size>.new(max_queued_bytes: 0),
+}
+
+const shortest_wait = 1ms
+
+// Runs until nothing more can happen or the task is canceled, and returns what became of each node.
+pub fn run(take burn_in: BurnIn, program: Program) -> List<Node> {
+  var runner = Runner { burn_in: take burn_in, program, began: Clock.monotonic() }
+  runner.run_rounds()
+  runner.children.stop_all()
+  (take runner.burn_in).finish()
+}
+
+fn Runner.run_rounds(edit self) {
+  while not tasks.is_canceled() {
+    // Starting a child takes time, so the others are heard between one start and the next.
+    has_started = @start_next()
+    deadline = if has_started { @burn_in.schedule.now } else { @burn_in.next_deadline() }
+    if deadline is none and @children.is_empty() { return }
+
+    // A child is judged as of the time before its output was read. Otherwise a pause in this
+    // program, as for Ctrl-Z, would look like silence from every child.
+    polled_at = @update_clock()
+    pause = if deadline is some(due) { max(due - polled_at, shortest_wait) } else { forever }
+    tasks.limit_waits(pause, () => @children.wait())
+    @handle_events()
+    @check_children(polled_at)
+  }
+}
+
+fn Runner.update_clock(edit self) -> Duration {
+  @burn_in.advance(Clock.monotonic() - @began)
+  @burn_in.schedule.now
+}
+
+// Returns false if no node could be admitted.
+fn Runner.start_next(edit self) -> Bool {
+  _ = @update_clock()
+  node = @burn_in.start_next() else return false
+
+  // In a tree, the child's exit isn't reported until all that it started is gone too.
+  options = exec.Start { output: :pipe, error: :pipe, group: :tree(0s) }
+  match take exec.start(@program.command(node, @burn_in.nodes[node]), options) {
+    :started(child) => {
+      if not @children.add(node, :started(child)) { panic("a node has one child at a time") }
+    }
+    :not_runnable => @end_attempt(node, :not_started("it isn't a program"))
+    :failed(cause) => @end_attempt(node, :not_started("{cause}"))
+  }
+
+  true
+}
+
+fn Runner.handle_events(edit self) {
+  _ = @update_clock()
+  while @children.next() is some(event) {
+    match event {
+      :output(node, _) => _ = @burn_in.hear(node)
+      :exited(node, result) => @end_attempt(node, status_of(result))
+      :error(_, _) | :writable(_) => {}
+    }
+  }
+}
+
+fn status_of(result: exec.RunResult) -> Status {
+  match (result.status, result.stop_result) {
+    (:exited(code), _) | (_, some(:exited(code))) => :exited(code)
+    (:killed(signal), _) | (_, some(:killed(signal))) => :killed(signal)
+    else => :never_exited
+  }
+}
+
+fn Runner.end_attempt(edit self, node: Size, status: Status) { @burn_in.end_attempt(node, status) }
+
+fn Runner.check_children(edit self, polled_at: Duration) {
+  for node in 0..@burn_in.nodes.size {
+    if not (@burn_in.nodes[node].next_check() is some(due) and due <= polled_at) { continue }
+
+    // A child that has already ended may not have run the full duration. Its exit is on its way.
+    child = @children.child(node) else continue
+    if Exec.has_ended(child) { continue }
+
+    _ = @update_clock()
+    match @burn_in.check(node, polled_at) {
+      // If the signal can't be sent, the child won't exit, and is then killed as hung.
+      some(:ask_to_exit) => _ = Exec.signal(child, :term, false)
+      some(:kill) => @children.stop(node)
+      none => {}
+    }
+  }
+}

@@ -1,0 +1,93 @@
+// These tests run the event loop on scripted children, in simulated time.
+import exec { FakeExec, FakeStreams, Script, ScriptStep, Scripts }
+import ./burn_in { Server }
+import ./nodes { Rules }
+import ./power { Profile, Watts }
+
+const self_exe = "/proc/self/exe"
+const server = Profile { idle: 100, surge: 500, stress: 300, ramp: 4s }
+const rules = Rules { duration: 10s, restarts: 2, hang_after: 3s }
+
+fn heartbeats(seconds: Int) -> List<ScriptStep> {
+  var steps = List<ScriptStep>()
+  for _ in 0..seconds { steps.extend([:stdout("alive\n"), :sleep(1s)]) }
+  steps
+}
+
+// A script can't handle SIGTERM, so this one ignores it, and exits by itself a second later.
+fn healthy(code: Int = 0) -> Script {
+  Script { steps: heartbeats(11), ignores_signals: true, code }
+}
+
+fn exits(seconds: Int, code: Int) -> Script { Script { steps: heartbeats(seconds), code } }
+
+fn hangs(seconds: Int) -> Script {
+  Script { steps: heartbeats(seconds) + [:sleep(1000h)], ignores_signals: true }
+}
+
+fn healthy_children() -> FakeExec {
+  var fake = FakeExec.new()
+  fake.register(self_exe, healthy())
+  fake
+}
+
+with Exec, Scripts = healthy_children(), Net = FakeStreams.new()
+
+fn plan(node: Text, scripts: [Script]) {
+  for script in scripts { Exec.register_once(self_exe, script, [node]) }
+}
+
+fn burn(names: [Text], breaker: Watts) -> List<Node> {
+  burn_in = BurnIn.new(names.map(name => Server { name, profile: server }), breaker, rules)
+  run(take burn_in, :simulated(names.map(_ => [])))
+}
+
+fn starts() -> Text { Exec.calls.map(words => words[words.size - 1]).join(" ") }
+fn statuses(node: Node) -> List<Status> { node.attempts.map(attempt => attempt.status) }
+
+test "nodes run side by side, and their starts are staggered by the ramp" {
+  began = Clock.monotonic()
+  expect burn(["a", "b", "c"], 1100).all(node => node.phase is :passed and node.restarts() == 0)
+
+  // Two can surge together, and the third waits for their ramp.
+  expect (Clock.monotonic() - began).seconds() == 4 + 11
+  expect Exec.signals == [:term, :term, :term]
+}
+
+test "a node that crashes and then hangs passes on its last restart, ahead of a waiting node" {
+  plan("a", [exits(5, 3), hangs(2)])
+  [a, b] = burn(["a", "b"], 600) else panic("there are two")
+  expect starts() == "a a a b" and a.phase == :passed and b.phase == :passed
+  expect statuses(a) == [:exited(3), :killed(9), :exited(0)]
+  expect a.attempts.map(attempt => attempt.ending) == [:early, :hung, :full_duration]
+}
+
+test "a node that uses up its restarts fails, with every status" {
+  plan("a", [exits(9, 0), healthy(code: 7), exits(11, 0)])
+  [a, b] = burn(["a", "b"], 5000) else panic("there are two")
+  expect a.phase == :failed and statuses(a) == [:exited(0), :exited(7), :killed(15)]
+  expect b.phase == :passed
+}
+
+test "a child that won't exit when it's asked to is killed" {
+  plan("a", [Script { steps: heartbeats(60), ignores_signals: true }])
+  expect statuses(burn(["a"], 500)[0]) == [:killed(9), :exited(0)]
+}
+
+test "a child that can't be started uses up an attempt" {
+  plan("a", [Script { runnable: false }])
+  expect statuses(burn(["a"], 500)[0]) == [:not_started("it isn't a program"), :exited(0)]
+}
+
+test "a child that outlives its kill keeps its power from the other nodes" {
+  plan("a", [hangs(1)])
+  Exec.signal.answer_next(:done)  // The kill has no effect.
+  [a, b] = burn(["a", "b"], 600) else panic("there are two")
+  expect a.phase == :stuck and statuses(a) == [:never_exited] and b.phase == :waiting
+}
+
+test "canceling the run kills the children, and passes nobody" {
+  nodes = tasks.limit_waits(3s, () => burn(["a", "b", "c"], 1100))
+  expect starts() == "a b" and Exec.signals == [:kill, :kill]
+  expect nodes.all(node => node.phase is not :passed | :failed)
+}
