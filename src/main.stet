@@ -1,11 +1,32 @@
-// burn-in stress NODE [--fault FAULT] [--heartbeat TIME]
+// burn-in run RACK --breaker WATTS --duration TIME [OPTIONS]
+// burn-in stress NODE [OPTIONS]
 import cli
+import exec
+import io
+import sockets
+import system
+import ./burn_in { BurnIn }
 import ./faults { Fault }
+import ./nodes { Rules }
+import ./power { Watts }
+import ./programs { Program }
+import ./rack_file { InvalidRack }
+import ./report
+import ./runner { Runner }
 import ./simulated_node
 
 // Burns in a simulated rack of servers without tripping its breaker.
 type Action =
+  | run(rack: cli.File, Run)    // burn in every node that a CSV file lists
   | stress(node: Text, Stress)  // play one simulated node, as `run` has each child do
+
+data Run {
+  breaker: Watts,            // the most that the rack may draw
+  duration: Period,          // how long each node has to run under stress
+  restarts: Size = 2,        // how often a failed node is restarted
+  hang_after: Period = 30s,  // how long a child may be silent, or take to exit
+  stress: cli.Setting?,      // a stress program to run in place of the simulated nodes
+}
 
 data Stress {
   fault: Fault?,           // how to go wrong: crash@TIME or hang@TIME
@@ -15,11 +36,67 @@ data Stress {
 Action is cli.Cli
 Stress is cli.Cli { fault as "--fault FAULT", heartbeat as "--heartbeat TIME" }
 
+Run is cli.Cli {
+  breaker as "--breaker WATTS"
+  duration as "--duration TIME"
+  hang_after as "--hang-after TIME"
+  stress as "--stress PROGRAM"
+}
+
 type Period = Duration where it > 0s, "has to be above zero"
+
+// Why the burn-in can't begin.
+data Refusal { message: Text }
+
+// How long the event loop gets to notice a signal.
+const shutdown_grace = 10s
+
+fn prepare(file: cli.File, options: Run) -> Runner {
+  text = io.read_text(file.path()) catch e { fail Refusal { message: e.unquoted() } }
+  rack = rack_file.parse(text) catch e { fail Refusal { message: "{file.text()}: {e.message}" } }
+  var program = Program.simulated(rack.faults)
+  if options.stress is some(chosen) {
+    // Otherwise a typo here would be reported as a rack of failed nodes.
+    exec.check_exists("{chosen.setting()}") catch e {
+      fail Refusal { message: "can't run {chosen.text()}: {e}" }
+    }
+
+    program = :external(chosen)
+  }
+
+  Run { breaker, duration, restarts, hang_after, stress: _ } = options
+  burn_in = BurnIn.new(rack.servers, breaker, Rules { duration, restarts, hang_after }) catch e {
+    fail Refusal {
+      message: match e {
+        :too_much_at_idle => "the rack draws over {breaker} W when it's idle"
+        :never_fits(name) => "{name} would take the rack over {breaker} W, even with the rest idle"
+      },
+    }
+  }
+
+  Runner.new(take burn_in, program)
+}
+
+fn run(file: cli.File, options: Run) -> u8 {
+  var orchestrator = prepare(file, options) catch refusal {
+    return io.report(2, "burn-in: {system.unquoted_line(refusal.message)}")
+  }
+
+  (_, received) =
+    sockets.until_signal([:int, :term, :hup], shutdown_grace, () => orchestrator.run())
+  results = orchestrator.finish()
+  io.write_stdout(report.final_list(results)) catch e {
+    return io.report(3, "burn-in: the final list was lost: {e}")
+  }
+
+  if received is some(signal) { Signals.exit_with_signal(signal) }
+  if report.count(results, :passed) == results.size { 0 } else { 1 }
+}
 
 fn main() -> u8 {
   action = cli.read<Action>("burn-in") catch e { return cli.report(e) }
   match action {
+    :run(file, options) => run(file, options)
     :stress(node, options) => simulated_node.stress(node, options.heartbeat, options.fault)
   }
 }

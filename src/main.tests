@@ -1,7 +1,100 @@
 // These tests run the real main on a simulated machine.
+import exec { Script }
 import server/scenarios { CommandResult, run_command, start_command, wait }
 
-fn with_tool(scene: fn()) { scenarios.run(main, autostart: false, scene) }
+const rack = """
+  name,idle,surge,stress,ramp,faults
+  web,100,500,300,2s,
+  cache,100,500,300,2s,crash@3s
+  db,100,500,300,2s,hang@1s crash@0s crash@9s
+  """
+
+// The children are real copies of main too.
+fn with_tool(scene: fn()) {
+  files: [(Str, [u8])] = [("rack.csv", rack), ("empty.csv", "name,idle,surge,stress,ramp\n")]
+  scenarios.run(main, autostart: false, files: files, other_programs: _ => main(), scene)
+}
+
+test "the final list has each node's result, restarts and exits" with scenarios {
+  with_tool(() => {
+    result = run_command("run rack.csv --breaker 1000 --duration 10s --hang-after 4s")
+    expect result.exit_code == 1
+    expect result.stdout == """
+      NODE   RESULT  RESTARTS  CHILDREN
+      web    passed         0  ran the full duration: exit code 0
+      cache  passed         1  ended early after 3s: exit code 1
+                               ran the full duration: exit code 0
+      db     failed         2  hung after 5s: signal 9
+                               ended early after 0s: exit code 1
+                               ended early after 9s: exit code 1
+      2 passed, 1 failed
+
+      """
+  })
+}
+
+test "the exit code is 0 if every node passes" with scenarios {
+  with_tool(() => {
+    result = run_command("run rack.csv --breaker 700 --duration 1m --restarts 3")
+    expect result.exit_code == 0 and result.stdout.ends_with("\n3 passed, 0 failed\n")
+  })
+}
+
+test "Ctrl-C ends the run with the list so far" with scenarios {
+  with_tool(() => {
+    process = start_command("run rack.csv --breaker 700 --duration 10s")
+    wait(15s)
+    process.signal(:int)
+    expect process.wait_for_exit(1s) == 130
+    expect process.stdout() == """
+      NODE   RESULT      RESTARTS  CHILDREN
+      web    passed             0  ran the full duration: exit code 0
+      cache  unfinished         1  ended early after 3s: exit code 1
+      db     unfinished         0
+      1 passed, 0 failed, 2 unfinished
+
+      """
+  })
+}
+
+test "another stress program gets the node's name and the attempt's number" with scenarios {
+  with_tool(() => {
+    Exec.register("burn", Script { code: 4 })
+    result = run_command("run rack.csv --breaker 700 --duration 1m --restarts 1 --stress burn")
+    expect result.exit_code == 1 and result.stdout.ends_with("0 passed, 3 failed\n")
+    expect Exec.calls.map(words => words.join(" ")).filter(line => line.starts_with("burn web"))
+      == ["burn web 1", "burn web 2"]
+  })
+}
+
+table Refused | arguments: Str                                       | message: Str {
+  no_file     | "x.csv --breaker 1 --duration 1s"                    | "x.csv: no such file or folder"
+  no_nodes    | "empty.csv --breaker 1 --duration 1s"                | "empty.csv: there are no nodes"
+  idle        | "rack.csv --breaker 299 --duration 1s"               | "the rack draws over 299 W when it's idle"
+  surge       | "rack.csv --breaker 699 --duration 1s"               | "web would take the rack over 699 W"
+  no_time     | "rack.csv --breaker 700 --duration 0s"               | "has to be above zero"
+  no_breaker  | "rack.csv --duration 1s"                             | "--breaker is needed"
+  restarts    | "rack.csv --breaker 700 --duration 1s --restarts -1" | "--restarts"
+  no_program  | "rack.csv --breaker 700 --duration 1s --stress nope" | "can't run nope"
+}
+
+test "a run that can't begin says why, and exits with 2" with scenarios {
+  refused = each(Refused.all)
+  with_tool(() => {
+    Exec.only_scripts = true
+    result = run_command("run {refused.arguments}")
+    expect result.exit_code == 2 and result.stdout == ""
+    expect result.stderr.contains(refused.message)
+  })
+}
+
+test "a final list that can't be written exits with 3" with scenarios {
+  with_tool(() => {
+    process = start_command("run rack.csv --breaker 700 --duration 1s")
+    process.close_output()
+    expect process.wait_for_exit(1h) == 3
+  })
+}
 
 test "a simulated node prints until SIGTERM, and then exits cleanly" with scenarios {
   with_tool(() => {

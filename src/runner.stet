@@ -6,7 +6,7 @@ import ./burn_in { BurnIn }
 import ./nodes { Node, Status }
 import ./programs { Program }
 
-type Runner {
+pub type Runner {
   burn_in: BurnIn,
   program: Program,
   began: MonotonicTime,
@@ -16,15 +16,19 @@ type Runner {
 
 const shortest_wait = 1ms
 
-// Runs until nothing more can happen or the task is canceled, and returns what became of each node.
-pub fn run(take burn_in: BurnIn, program: Program) -> List<Node> {
-  var runner = Runner { burn_in: take burn_in, program, began: Clock.monotonic() }
-  runner.run_rounds()
-  runner.children.stop_all()
-  (take runner.burn_in).finish()
+pub fn Runner.new(take burn_in: BurnIn, program: Program) -> Runner {
+  Runner { burn_in: take burn_in, program, began: Clock.monotonic() }
 }
 
-fn Runner.run_rounds(edit self) {
+// Kills any children that are left, and returns what became of each node.
+pub fn Runner.finish(take self) -> List<Node> {
+  var all = take @children
+  all.stop_all()
+  (take @burn_in).finish()
+}
+
+// Returns when nothing more can happen, or the task is canceled.
+pub fn Runner.run(edit self) {
   while not tasks.is_canceled() {
     // Starting a child takes time, so the others are heard between one start and the next.
     has_started = @start_next()

@@ -39,7 +39,9 @@ fn plan(node: Text, scripts: [Script]) {
 
 fn burn(names: [Text], breaker: Watts) -> List<Node> {
   burn_in = BurnIn.new(names.map(name => Server { name, profile: server }), breaker, rules)
-  run(take burn_in, :simulated(names.map(_ => [])))
+  var runner = Runner.new(take burn_in, :simulated(names.map(_ => [])))
+  runner.run()
+  runner.finish()
 }
 
 fn starts() -> Text { Exec.calls.map(words => words[words.size - 1]).join(" ") }
