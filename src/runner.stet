@@ -3,6 +3,7 @@ import children { Children }
 import exec
 import tasks
 import ./burn_in { BurnIn }
+import ./journal
 import ./nodes { Node, Status }
 import ./programs { Program }
 
@@ -12,9 +13,12 @@ pub type Runner {
   began: MonotonicTime,
   // They get no input, so they need no room to queue it.
   children: Children<Size> = Children<Size>.new(max_queued_bytes: 0),
+  // The end of what each child has written to standard error, which is logged if it fails.
+  errors: Map<Size, List<u8>> = Map(),
 }
 
 const shortest_wait = 1ms
+const kept_error_bytes = 200
 
 pub fn Runner.new(take burn_in: BurnIn, program: Program) -> Runner {
   Runner { burn_in: take burn_in, program, began: Clock.monotonic() }
@@ -57,7 +61,9 @@ fn Runner.start_next(edit self) -> Bool {
 
   // In a tree, the child's exit isn't reported until all that it started is gone too.
   options = exec.Start { output: :pipe, error: :pipe, group: :tree(0s) }
-  match take exec.start(@program.command(node, @burn_in.nodes[node]), options) {
+  started = exec.start(@program.command(node, @burn_in.nodes[node]), options)
+  @log(node, :started)
+  match take started {
     :started(child) => {
       if not @children.add(node, :started(child)) { panic("a node has one child at a time") }
     }
@@ -72,9 +78,13 @@ fn Runner.handle_events(edit self) {
   _ = @update_clock()
   while @children.next() is some(event) {
     match event {
-      :output(node, _) => _ = @burn_in.hear(node)
+      :output(node, _) => if @burn_in.hear(node) is some(until) { @log(node, :surging(until)) }
       :exited(node, result) => @end_attempt(node, status_of(result))
-      :error(_, _) | :writable(_) => {}
+      :error(node, bytes) => {
+        edit kept = @errors.get_or_insert(node, [])
+        kept = copy (kept + bytes).last_items(kept_error_bytes)
+      }
+      :writable(_) => {}
     }
   }
 }
@@ -87,7 +97,11 @@ fn status_of(result: exec.RunResult) -> Status {
   }
 }
 
-fn Runner.end_attempt(edit self, node: Size, status: Status) { @burn_in.end_attempt(node, status) }
+fn Runner.end_attempt(edit self, node: Size, status: Status) {
+  @burn_in.end_attempt(node, status)
+  errors = (@errors.swap_remove(node) else []).utf8_lossy()
+  @log(node, :ended(errors.trim().lines().last() else ""))
+}
 
 fn Runner.check_children(edit self, polled_at: Duration) {
   for node in 0..@burn_in.nodes.size {
@@ -101,8 +115,13 @@ fn Runner.check_children(edit self, polled_at: Duration) {
     match @burn_in.check(node, polled_at) {
       // If the signal can't be sent, the child won't exit, and is then killed as hung.
       some(:ask_to_exit) => _ = Exec.signal(child, :term, false)
-      some(:kill) => @children.stop(node)
+      some(:kill) => {
+        @children.stop(node)
+        @log(node, :hung)
+      }
       none => {}
     }
   }
 }
+
+fn Runner.log(self, node: Size, entry: journal.Entry) { journal.record(@burn_in, node, entry) }

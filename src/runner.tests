@@ -1,5 +1,6 @@
 // These tests run the event loop on scripted children, in simulated time.
 import exec { FakeExec, FakeStreams, Script, ScriptStep, Scripts }
+import system { FakeLog }
 import ./burn_in { Server }
 import ./nodes { Rules }
 import ./power { Profile, Watts }
@@ -31,7 +32,7 @@ fn healthy_children() -> FakeExec {
   fake
 }
 
-with Exec, Scripts = healthy_children(), Net = FakeStreams.new()
+with Exec, Scripts = healthy_children(), Net = FakeStreams.new(), Log = FakeLog.new()
 
 fn plan(node: Text, scripts: [Script]) {
   for script in scripts { Exec.register_once(self_exe, script, [node]) }
@@ -92,4 +93,25 @@ test "canceling the run kills the children, and passes nobody" {
   nodes = tasks.limit_waits(3s, () => burn(["a", "b", "c"], 1100))
   expect starts() == "a b" and Exec.signals == [:kill, :kill]
   expect nodes.all(node => node.phase is not :passed | :failed)
+}
+
+test "the log has each start, surge window, failure and restart" {
+  last_words: List<ScriptStep> = [:stderr("warming up\nbad "), :sleep(1s), :stderr("DIMM\n")]
+  plan("a", [Script { steps: heartbeats(1) + last_words, code: 3 }, hangs(3), exits(5, 1)])
+  _ = burn(["a", "b"], 600)
+  expect Log.lines.join("\n") == """
+    info: start at="0:00:00.0" node="a" rack_watts=600
+    info: surge at="0:00:00.0" node="a" rack_watts=600 until="0:00:04.0"
+    warn: failure at="0:00:02.0" node="a" rack_watts=200 child="ended early after 2s: exit code 3" said="bad DIMM"
+    info: restart at="0:00:02.0" node="a" rack_watts=600 restart=1
+    info: surge at="0:00:02.0" node="a" rack_watts=600 until="0:00:06.0"
+    warn: hang at="0:00:07.0" node="a" rack_watts=400
+    warn: failure at="0:00:07.0" node="a" rack_watts=200 child="hung after 5s: signal 9"
+    info: restart at="0:00:07.0" node="a" rack_watts=600 restart=2
+    info: surge at="0:00:07.0" node="a" rack_watts=600 until="0:00:11.0"
+    error: failed at="0:00:12.0" node="a" rack_watts=200 child="ended early after 5s: exit code 1"
+    info: start at="0:00:12.0" node="b" rack_watts=600
+    info: surge at="0:00:12.0" node="b" rack_watts=600 until="0:00:16.0"
+    info: passed at="0:00:23.0" node="b" rack_watts=200
+    """
 }
