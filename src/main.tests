@@ -1,6 +1,7 @@
 // These tests run the real main on a simulated machine.
 import exec { Script }
-import server/scenarios { CommandResult, run_command, start_command, wait }
+import extra/tui
+import server/scenarios { CommandResult, HostProcess, run_command, start_command, wait }
 
 const rack = """
   name,idle,surge,stress,ramp,faults
@@ -64,6 +65,27 @@ test "another stress program gets the node's name and the attempt's number" with
     expect result.exit_code == 1 and result.stdout.ends_with("0 passed, 3 failed\n")
     expect Exec.calls.map(words => words.join(" ")).filter(line => line.starts_with("burn web"))
       == ["burn web 1", "burn web 2"]
+  })
+}
+
+fn screen(process: HostProcess) -> Text {
+  var pane = tui.Pane.new(80, 24, 0)
+  _ = pane.push(process.terminal_output().bytes)
+  pane.frame(0).text()
+}
+
+test "a terminal has one live table below the log, and then the final list" with scenarios {
+  with_tool(() => {
+    process = start_command("run rack.csv --breaker 700 --duration 10s", has_terminal: true)
+    wait(1s)
+    expect screen(process).contains("predicted 700 W of 700 W")
+    wait(2s)
+    expect screen(process).contains("predicted 500 W of 700 W")
+    expect screen(process).count("predicted") == 1 and screen(process).starts_with("info: start")
+
+    expect process.wait_for_exit(1h) == 1
+    expect screen(process).trim().ends_with("2 passed, 1 failed")
+    expect not screen(process).contains("predicted")
   })
 }
 

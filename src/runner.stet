@@ -3,6 +3,7 @@ import children { Children }
 import exec
 import tasks
 import ./burn_in { BurnIn }
+import ./display { Display }
 import ./journal
 import ./nodes { Node, Status }
 import ./programs { Program }
@@ -10,6 +11,7 @@ import ./programs { Program }
 pub type Runner {
   burn_in: BurnIn,
   program: Program,
+  display: Display,
   began: MonotonicTime,
   // They get no input, so they need no room to queue it.
   children: Children<Size> = Children<Size>.new(max_queued_bytes: 0),
@@ -21,13 +23,13 @@ const shortest_wait = 1ms
 const kept_error_bytes = 200
 
 pub fn Runner.new(take burn_in: BurnIn, program: Program) -> Runner {
-  Runner { burn_in: take burn_in, program, began: Clock.monotonic() }
+  Runner { burn_in: take burn_in, program, display: Display.new(), began: Clock.monotonic() }
 }
 
 // Kills any children that are left, and returns what became of each node.
 pub fn Runner.finish(take self) -> List<Node> {
-  var all = take @children
-  all.stop_all()
+  @display.erase()
+  @children.stop_all()
   (take @burn_in).finish()
 }
 
@@ -38,12 +40,13 @@ pub fn Runner.run(edit self) {
     has_started = @start_next()
     deadline = if has_started { @burn_in.schedule.now } else { @burn_in.next_deadline() }
     if deadline is none and @children.is_empty() { return }
+    @display.refresh(@burn_in)
+    wake_at = min(deadline else forever, @display.next_refresh() else forever)
 
     // A child is judged as of the time before its output was read. Otherwise a pause in this
     // program, as for Ctrl-Z, would look like silence from every child.
     polled_at = @update_clock()
-    pause = if deadline is some(due) { max(due - polled_at, shortest_wait) } else { forever }
-    tasks.limit_waits(pause, () => @children.wait())
+    tasks.limit_waits(max(wake_at - polled_at, shortest_wait), () => @children.wait())
     @handle_events()
     @check_children(polled_at)
   }
@@ -124,4 +127,7 @@ fn Runner.check_children(edit self, polled_at: Duration) {
   }
 }
 
-fn Runner.log(self, node: Size, entry: journal.Entry) { journal.record(@burn_in, node, entry) }
+fn Runner.log(edit self, node: Size, entry: journal.Entry) {
+  @display.erase()
+  journal.record(@burn_in, node, entry)
+}

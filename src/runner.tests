@@ -1,6 +1,7 @@
 // These tests run the event loop on scripted children, in simulated time.
 import exec { FakeExec, FakeStreams, Script, ScriptStep, Scripts }
 import system { FakeLog }
+import unix { FakeTerminal }
 import ./burn_in { Server }
 import ./nodes { Rules }
 import ./power { Profile, Watts }
@@ -32,7 +33,10 @@ fn healthy_children() -> FakeExec {
   fake
 }
 
-with Exec, Scripts = healthy_children(), Net = FakeStreams.new(), Log = FakeLog.new()
+with Exec, Scripts = healthy_children(),
+  Net = FakeStreams.new(),
+  Log = FakeLog.new(),
+  Terminal = FakeTerminal { attached: false }
 
 fn plan(node: Text, scripts: [Script]) {
   for script in scripts { Exec.register_once(self_exe, script, [node]) }

@@ -1,0 +1,45 @@
+import ./burn_in { Server }
+import ./nodes { Rules }
+import ./power { Profile }
+
+// Node a is under stress, b has crashed, c is in its surge and d hasn't started.
+fn table_text(width: Int, height: Int) -> Text {
+  profile = Profile { idle: 100, surge: 500, stress: 300, ramp: 10s }
+  servers = ["a", "b", "c", "d"].map(name => Server { name, profile })
+  var rack = BurnIn.new(servers, 1200, Rules { duration: 40s, restarts: 2, hang_after: 1h })
+  for node in 0..3 {
+    rack.advance(10s * node)
+    expect rack.start_next() == node and rack.hear(node) is not none
+  }
+
+  rack.advance(24s)
+  rack.end_attempt(1, :exited(1))
+  lines = render(rack, width, height)
+  _ = rack.finish()
+  lines.join("\n")
+}
+
+test "the table has each node's state, draw and reserved power" {
+  expect table_text(80, 24) == """
+    0:00:24.0  [################....]  predicted 1000 W of 1200 W
+    NODE  STATE        DRAW  RESERVED  RESTARTS  BURN-IN
+    a     stressing   300 W     300 W       0/2  [############........]
+    b     restarting  100 W     300 W       0/2  [....................]
+    c     ramping     500 W     500 W       0/2  [##..................]
+    d     waiting     100 W     100 W       0/2  [....................]
+    1 restarting, 1 ramping, 1 stressing, 1 waiting
+    """
+}
+
+test "a short terminal shows the nodes that most need watching" {
+  expect table_text(80, 5).lines()[2..].map(line => line.first_bytes(16))
+    == ["b     restarting", "c     ramping   ", "1 restarting, 1 "]
+  expect table_text(80, 5).ends_with("(2 not shown)")
+}
+
+test "it fits any terminal" {
+  width = each(0, 1, 20, 200)
+  height = each(0..9)
+  lines = table_text(width, height).lines()
+  expect lines.size <= height and lines.all(line => unicode.display_width(line) <= width)
+}
