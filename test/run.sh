@@ -1,5 +1,5 @@
 #!/bin/sh
-# Tests the output and exit codes of the built program, $PROGRAM. It runs in an empty folder.
+# Tests the built program, $PROGRAM, with real children and signals. It runs in an empty folder.
 set -eu
 
 # Runs a command, saves what it prints in the files out and err, and checks its exit code.
@@ -18,8 +18,79 @@ expect_text() {
   grep -qF -- "$2" "$1" || { echo "expected '$2' in $1, but got: $(cat "$1")"; exit 1; }
 }
 
-expect_exit 1 "$PROGRAM" stress a --fault crash@0s
-expect_text out 'a is alive'
+# Waits for up to 20 s until the command succeeds.
+await() {
+  tries=0
+  until "$@"; do
+    tries=$((tries + 1))
+    [ "$tries" -lt 200 ] || { echo "gave up waiting for: $*"; exit 1; }
+    sleep 0.1
+  done
+}
 
-expect_exit 0 "$PROGRAM" --help
-expect_text out usage
+is_gone() { ! grep -qs '^State:.[^Z]' "/proc/$1/status"; }
+
+cat > rack.csv <<END
+name,idle,surge,stress,ramp,faults
+good,100,500,300,200ms,
+flaky,100,500,300,200ms,hang@0s
+broken,100,500,300,200ms,crash@0s crash@100ms
+END
+
+expect_exit 1 "$PROGRAM" run rack.csv --breaker 1100 --duration 1s --hang-after 3s --restarts 1
+expect_text out 'good    passed         0'
+expect_text out 'flaky   passed         1  hung after'
+expect_text out 'broken  failed         1  ended early after'
+expect_text err 'said="simulated crash"'
+
+# A stress program with a worker process. The node named quitter exits cleanly when the file quit
+# appears, without being asked to.
+cat > burn <<'END'
+#!/bin/sh
+trap 'exit 0' TERM
+sleep 60 &
+echo $! > "$1.worker"
+until [ "$1" = quitter ] && [ -e quit ]; do echo alive; sleep 0.2; done
+END
+chmod +x burn
+printf 'name,idle,surge,stress,ramp\nsteady,1,2,2,0s\nquitter,1,2,2,0s\n' > pair.csv
+
+start_pair() {
+  : > err
+  "$PROGRAM" run pair.csv --breaker 4 --stress ./burn "$@" > out 2> err &
+  orchestrator=$!
+  await grep -q 'surge.*steady' err
+  await grep -q 'surge.*quitter' err
+}
+
+# While the orchestrator is suspended, both the duration and the hang limit run out. That mustn't
+# fail the healthy node, or pass the one that quit meanwhile.
+start_pair --duration 4s --hang-after 3s --restarts 0
+kill -STOP "$orchestrator"
+touch quit
+sleep 5
+kill -CONT "$orchestrator"
+wait "$orchestrator" || [ $? = 1 ]
+expect_text out 'steady   passed'
+expect_text out 'quitter  failed         0  ended early'
+is_gone "$(cat steady.worker)"
+rm quit
+
+# However the orchestrator ends, even its children's workers end with it.
+for signal in KILL TERM; do
+  start_pair --duration 1m
+  kill "-$signal" "$orchestrator"
+  wait "$orchestrator" || [ $? -gt 128 ]
+  await is_gone "$(cat steady.worker)"
+  await is_gone "$(cat quitter.worker)"
+done
+expect_text out '0 passed, 0 failed, 2 unfinished'
+
+# Several times as many nodes as a real rack holds, with a tenth of them crashing once.
+awk 'BEGIN {
+  print "name,idle,surge,stress,ramp,faults"
+  for (n = 0; n < 250; n++) print "n" n ",100," 400 + n ",300,100ms," (n % 10 ? "" : "crash@0s")
+}' > large.csv
+expect_exit 0 "$PROGRAM" run large.csv --breaker 75100 --duration 3s
+expect_text out '250 passed, 0 failed'
+[ "$(grep -c '^info: restart' err)" = 25 ]
