@@ -27,10 +27,17 @@ pub type BurnIn {
   reservations: List<Reservation?>,
 }
   claim @nodes.size == @schedule.slots.size and @nodes.size == @reservations.size
-  // Every child is counted until its exit is seen, and a restarting node keeps its power.
+  // Every child is counted until its exit is seen.
   claim every node in 0..@nodes.size {
     is_accounted_for(@nodes[node].phase, @schedule.slots[node].load)
   }
+  // From its first start to its last exit, through every restart, a node keeps its stress draw.
+  claim every node in 0..@nodes.size {
+    if @nodes[node].phase is not :waiting | :passed | :failed {
+      @schedule.slots[node].reserved(@schedule.now) >= @schedule.slots[node].profile.stress
+    }
+  }
+  // Exactly the nodes that hold power have a reservation, and it's their own.
   claim every node in 0..@nodes.size {
     match @reservations[node] {
       some(reservation) => reservation.node == node and @schedule.slots[node].load is not :idle

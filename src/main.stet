@@ -15,6 +15,9 @@ import ./report
 import ./runner { Runner }
 import ./simulated_node
 
+// There's no other way to start a child than the one that asks for admission.
+claim never uses exec.start except [Runner.start_next]
+
 // Burns in a simulated rack of servers without tripping its breaker.
 type Action =
   | run(rack: cli.File, Run)    // burn in every node that a CSV file lists

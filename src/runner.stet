@@ -59,6 +59,10 @@ fn Runner.update_clock(edit self) -> Duration {
 
 // Returns false if no node could be admitted.
 fn Runner.start_next(edit self) -> Bool {
+  // Each child needs an admission of its own.
+  claim before exec.start(_, _) { last BurnIn.start_next returned some(_) }
+  claim exec.start.calls.size <= 1
+
   _ = @update_clock()
   node = @burn_in.start_next() else return false
 
