@@ -19,3 +19,22 @@
    status.
 5. No node waits for nothing: a rack that's accepted runs until every node has passed or failed.
 6. No stress child outlives the run.
+
+## Other rules
+- A rack is refused before anything starts if it's over the limit while idle, or if some node couldn't
+  run even with all the others idle.
+- Nodes start in order of how far their surge is above their stress draw, and then in the file's
+  order. One that has to wait for another node to finish lets those behind it go first.
+- A child's ramp and its duration both count from its first output. Until then it's taken to be surging.
+- During its ramp, a node reserves the higher of its surge and its stress draw.
+- A child that exits before it's asked to has failed, even with exit code 0.
+- A child that can't be started, as when this machine is out of open files, uses up an attempt. The
+  final list gives the reason.
+- If a child is still there 10 seconds after it was killed, its node fails with no restart, and its
+  power stays reserved. This is the exception to rules 4 to 6: nodes that need that power end as
+  "unfinished".
+- SIGINT, SIGTERM and SIGHUP kill the children, and the nodes that weren't done are listed as
+  "unfinished". Nothing is saved, so the next run starts over.
+- Suspending the orchestrator, as with Ctrl-Z, doesn't stop the children or make them count as hung.
+- A name has to be unique, and can't be empty, begin with - or +, or have control characters.
+- If the terminal is too short for every node, the live table shows those in trouble first.
