@@ -88,7 +88,9 @@ pub fn BurnIn.start_next(edit self) -> Size? {
 
   // No fresh start goes ahead of a restart.
   claim if result is some(node) and (old @nodes)[node].phase is :waiting {
-    every other in old @nodes { not other.is_owed_restart() }
+    every other in old @nodes {
+      other.phase is not :restarting and not other.is_owed_restart()
+    }
   }
 
   node = try @schedule.next_in_line(candidates(@nodes))
@@ -120,6 +122,10 @@ pub fn BurnIn.check(edit self, node: Size, alive_at: Duration) -> Order? {
 }
 
 pub fn BurnIn.end_attempt(edit self, node: Size, status: Status) {
+  require node < @nodes.size
+  claim @nodes[node].attempts.map(attempt => attempt.status)
+    == (old @nodes)[node].attempts.map(attempt => attempt.status) + [status]
+
   @nodes[node].end_attempt(status, @schedule.now)
   match @nodes[node].phase {
     :restarting => {

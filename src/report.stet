@@ -9,6 +9,10 @@ pub type Verdict = passed | failed | unfinished
 pub fn verdict(node: Node) -> Verdict {
   claim (result is :passed)
     == node.attempts.any(attempt => nodes.is_clean_run(attempt, node.rules.duration))
+  claim if result is :failed {
+    node.attempts.size > node.rules.restarts or node.phase is :stuck
+  }
+
   claim if node.attempts.size > node.rules.restarts { result is not :unfinished }
 
   match node.phase {
