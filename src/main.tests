@@ -59,9 +59,10 @@ test "Ctrl-C ends the run with the list so far" with scenarios {
 }
 
 test "another stress program gets the node's name and the attempt's number" with scenarios {
+  set_time_limit(120s)  // A thorough run repeats this many times, with damaged inputs.
   with_tool(() => {
     Exec.register("burn", Script { code: 4 })
-    result = run_command("run rack.csv --breaker 700 --duration 1m --restarts 1 --stress burn")
+    result = run_command("run rack.csv --breaker 700 --duration 1s --restarts 1 --stress burn")
     expect result.exit_code == 1 and result.stdout.ends_with("0 passed, 3 failed\n")
     expect Exec.calls.map(words => words.join(" ")).filter(line => line.starts_with("burn web"))
       == ["burn web 1", "burn web 2"]
