@@ -75,6 +75,7 @@ fn Runner.start_next(edit self) -> Bool {
       if not @children.add(node, :started(child)) { panic("a node has one child at a time") }
     }
     :not_runnable => @end_attempt(node, :not_started("it isn't a program"))
+    :failed(_) if tasks.is_canceled() => {}  // The run is ending, which isn't the node's fault.
     :failed(cause) => @end_attempt(node, :not_started("{cause}"))
   }
 

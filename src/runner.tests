@@ -1,5 +1,6 @@
 // These tests run the event loop on scripted children, in simulated time.
 import exec { FakeExec, FakeStreams, Script, ScriptStep, Scripts }
+import sim
 import system { FakeLog }
 import unix { FakeTerminal }
 import ./burn_in { Server }
@@ -97,6 +98,29 @@ test "canceling the run kills the children, and passes nobody" {
   nodes = tasks.limit_waits(3s, () => burn(["a", "b", "c"], 1100))
   expect starts() == "a b" and Exec.signals == [:kill, :kill]
   expect nodes.all(node => node.phase is not :passed | :failed)
+}
+
+// Holds the event loop up just after one of its looks at the clock, while the children carry on.
+shared type PausingClock { reads_before: Int, pause: Duration }
+
+PausingClock is Clock {
+  fn monotonic(edit self) -> MonotonicTime {
+    now = Clock.monotonic()
+    if @reads_before == 0 { Sim.delay(@pause.ms()) }
+    @reads_before -= 1
+    now
+  }
+
+  forward now, monotonic_micros
+}
+
+test "a start that's cut short by canceling the run doesn't use up an attempt" {
+  // The second look at the clock is the last before the first child is started.
+  with Clock = PausingClock { reads_before: 1, pause: 2s } {
+    Exec.spawn.answer_next(:canceled)
+    [a] = tasks.limit_waits(1s, () => burn(["a"], 500)) else panic("there's one")
+    expect Exec.spawn.calls.size == 1 and a.attempts == []
+  }
 }
 
 test "the log has each start, surge window, failure and restart" {
