@@ -95,6 +95,11 @@ pub fn Node.next_check(self) -> Duration? {
   }
 }
 
+// Whether `check` would take the child to be hung.
+pub fn Node.is_overdue(self, at: Duration) -> Bool {
+  @phase is :starting(deadline) | :running(_, deadline) | :finishing(_, deadline) and at >= deadline
+}
+
 // Judges a child that was still alive at `alive_at`, and whose output up to then has been heard.
 pub fn Node.check(edit self, alive_at: Duration, now: Duration) -> Order? {
   claim (result is some(:ask_to_exit))

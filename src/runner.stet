@@ -20,6 +20,7 @@ pub type Runner {
 }
 
 const shortest_wait = 1ms
+const longest_catch_up = 1s  // Otherwise a child that never stops printing would shield a hung one.
 const kept_error_bytes = 200
 
 pub fn Runner.new(take burn_in: BurnIn, program: Program) -> Runner {
@@ -46,9 +47,18 @@ pub fn Runner.run(edit self) {
     // A child is judged as of the time before its output was read. Otherwise a pause in this
     // program, as for Ctrl-Z, would look like silence from every child.
     polled_at = @update_clock()
-    tasks.limit_waits(max(wake_at - polled_at, shortest_wait), () => @children.wait())
-    @handle_events()
+    _ = @listen(max(wake_at - polled_at, shortest_wait))
+    @catch_up(polled_at)
     @check_children(polled_at)
+  }
+}
+
+// One wait may not reach every child that has output, as when it has piled up during a pause. So
+// before any child is taken to be hung, this listens until there's nothing left to hear.
+fn Runner.catch_up(edit self, polled_at: Duration) {
+  give_up_at = @burn_in.schedule.now + longest_catch_up
+  while @burn_in.nodes.any(node => node.is_overdue(polled_at)) {
+    if not @listen(shortest_wait) or @burn_in.schedule.now >= give_up_at { return }
   }
 }
 
@@ -82,9 +92,14 @@ fn Runner.start_next(edit self) -> Bool {
   true
 }
 
-fn Runner.handle_events(edit self) {
+// Waits for up to `limit` for news of the children, and acts on it. Returns false if there was
+// none.
+fn Runner.listen(edit self, limit: Duration) -> Bool {
+  tasks.limit_waits(limit, () => @children.wait())
   _ = @update_clock()
+  var has_news = false
   while @children.next() is some(event) {
+    has_news = true
     match event {
       :output(node, _) => if @burn_in.hear(node) is some(until) { @log(node, :surging(until)) }
       :exited(node, result) => @end_attempt(node, status_of(result))
@@ -95,6 +110,8 @@ fn Runner.handle_events(edit self) {
       :writable(_) => {}
     }
   }
+
+  has_news
 }
 
 fn status_of(result: exec.RunResult) -> Status {

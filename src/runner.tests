@@ -82,6 +82,15 @@ test "a child that won't exit when it's asked to is killed" {
   expect statuses(burn(["a"], 500)[0]) == [:killed(9), :exited(0)]
 }
 
+test "a hung child is killed even if another never stops printing" {
+  var chatter = List<ScriptStep>()
+  for _ in 0..6000 { chatter.extend([:stdout("alive\n"), :sleep(1ms)]) }
+  plan("a", [hangs(1)])
+  plan("b", [Script { steps: chatter }])
+  _ = tasks.limit_waits(4500ms, () => burn(["a", "b"], 5000))
+  expect starts() == "a b a"
+}
+
 test "a child that can't be started uses up an attempt" {
   plan("a", [Script { runnable: false }])
   expect statuses(burn(["a"], 500)[0]) == [:not_started("it isn't a program"), :exited(0)]
