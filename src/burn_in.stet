@@ -105,6 +105,9 @@ pub fn BurnIn.start_next(edit self) -> Size? {
   node
 }
 
+// See `Node.await_response`.
+pub fn BurnIn.await_response(edit self, node: Size) { @nodes[node].await_response(@schedule.now) }
+
 // The node's child has printed something. Returns when its surge ends, if that was its first
 // output.
 pub fn BurnIn.hear(edit self, node: Size) -> Duration? {

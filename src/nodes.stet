@@ -72,6 +72,18 @@ pub fn Node.start(edit self, now: Duration) {
   @phase = :starting(now + @rules.hang_after)
 }
 
+// The child has just been started or asked to exit. Its time to respond counts from now, since this
+// program may have been paused after it decided to do that.
+pub fn Node.await_response(edit self, now: Duration) {
+  claim @attempts == old @attempts
+
+  match @phase {
+    :starting(_) => @phase = :starting(now + @rules.hang_after)
+    :finishing(ran, _) => @phase = :finishing(ran, now + @rules.hang_after)
+    else => {}
+  }
+}
+
 // The child has printed something.
 pub fn Node.hear(edit self, now: Duration) {
   // Each child's burn-in starts over, from when it's first heard.

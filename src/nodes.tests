@@ -55,6 +55,14 @@ test "a child that goes on printing instead of exiting has hung" {
   expect node.check(37s, 37s) == :kill
 }
 
+test "a child's time to exit counts from when it was really asked" {
+  var node = running_node()
+  expect node.check(21s, 21s) == :ask_to_exit
+  node.await_response(1m)
+  expect node.check(75s - 1us, 75s) is none
+  expect node.check(75s, 75s) == :kill
+}
+
 test "a restart begins the burn-in again, and the last failure is final" {
   var node = running_node()
   node.end_attempt(:exited(3), 19s)

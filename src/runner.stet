@@ -67,6 +67,11 @@ fn Runner.update_clock(edit self) -> Duration {
   @burn_in.schedule.now
 }
 
+fn Runner.await_response(edit self, node: Size) {
+  _ = @update_clock()
+  @burn_in.await_response(node)
+}
+
 // Returns false if no node could be admitted.
 fn Runner.start_next(edit self) -> Bool {
   // Each child needs an admission of its own.
@@ -83,6 +88,7 @@ fn Runner.start_next(edit self) -> Bool {
   match take started {
     :started(child) => {
       if not @children.add(node, :started(child)) { panic("a node has one child at a time") }
+      @await_response(node)
     }
     :not_runnable => @end_attempt(node, :not_started("it isn't a program"))
     :failed(_) if tasks.is_canceled() => {}  // The run is ending, which isn't the node's fault.
@@ -138,8 +144,11 @@ fn Runner.check_children(edit self, polled_at: Duration) {
 
     _ = @update_clock()
     match @burn_in.check(node, polled_at) {
-      // If the signal can't be sent, the child won't exit, and is then killed as hung.
-      some(:ask_to_exit) => _ = Exec.signal(child, :term, false)
+      some(:ask_to_exit) => {
+        // If the signal can't be sent, the child won't exit, and is then killed as hung.
+        _ = Exec.signal(child, :term, false)
+        @await_response(node)
+      }
       some(:kill) => {
         @children.stop(node)
         @log(node, :hung)

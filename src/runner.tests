@@ -132,6 +132,17 @@ test "a start that's cut short by canceling the run doesn't use up an attempt" {
   }
 }
 
+test "a pause while the children are being started doesn't make one look hung" {
+  sim.set_max_delay(0ms)  // Otherwise a script begins late, and the pause would hold it up too.
+
+  // These take a second to begin.
+  Exec.register(self_exe, Script { ..healthy(), steps: [ScriptStep.sleep(1s)] + heartbeats(60) })
+  with Clock = PausingClock { reads_before: each(0..20), pause: 4s } {
+    nodes = tasks.limit_waits(9s, () => burn(["a", "b"], 5000))
+    expect nodes.all(node => node.phase is :running(_, _) and node.attempts == [])
+  }
+}
+
 test "the log has each start, surge window, failure and restart" {
   last_words: List<ScriptStep> = [:stderr("warming up\nbad "), :sleep(1s), :stderr("DIMM\n")]
   plan("a", [Script { steps: heartbeats(1) + last_words, code: 3 }, hangs(3), exits(5, 1)])
