@@ -81,6 +81,18 @@ fn prepare(file: cli.File, options: Run) -> Runner {
 }
 
 fn run(file: cli.File, options: Run) -> u8 {
+  // The final list is of all the nodes, and all of it is sent to standard output.
+  claim after Runner.finish returned results {
+    any report.final_list(listed) returned _ { listed == results }
+  }
+
+  claim after report.final_list returned list { io.write_stdout(list) called }
+
+  // The exit code is only 0 if every node passed.
+  claim if result == 0 {
+    any Runner.finish returned results { results.all(node => node.phase is :passed) }
+  }
+
   var orchestrator = prepare(file, options) catch refusal {
     return io.report(2, "burn-in: {system.unquoted_line(refusal.message)}")
   }

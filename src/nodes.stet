@@ -56,6 +56,7 @@ pub fn Node.new(name: Str, rules: Rules) -> Node { Node { name, rules } }
 // How many children were started after the first.
 pub fn Node.restarts(self) -> Int {
   claim 0 <= result <= @rules.restarts
+  claim if @phase is :passed | :failed | :stuck { result == @attempts.size - 1 }
 
   if @phase is :waiting or @phase.has_child() { @attempts.size } else { @attempts.size - 1 }
 }

@@ -28,6 +28,13 @@ pub fn short_time(length: Duration) -> Text {
 }
 
 pub fn describe(attempt: Attempt) -> Text {
+  claim match attempt.status {
+    :exited(code) => result.ends_with("exit code {code}")
+    :killed(signal) => result.ends_with("signal {signal}")
+    :never_exited => result.ends_with("no exit was seen")
+    :not_started(reason) => result.ends_with(reason)
+  }
+
   status = match attempt.status {
     :exited(code) => "exit code {code}"
     :killed(signal) => "signal {signal}"
@@ -42,18 +49,36 @@ pub fn describe(attempt: Attempt) -> Text {
   }
 }
 
+// A node's part of the final list.
+fn rows_of(node: Node) -> List<List<Text>> {
+  // It begins with the node's name, result and number of restarts.
+  claim result.size == max(node.attempts.size, 1)
+    and result[0].size >= 3
+    and result[0][0] == node.name
+    and result[0][1] == verdict(node).name
+    and result[0][2] == "{node.restarts()}"
+
+  // Every child that ended has a row, in order.
+  claim every at, attempt in node.attempts { result[at].get(3) == describe(attempt) }
+
+  lead: List<Text> = [node.name, verdict(node).name, "{node.restarts()}"]
+  if node.attempts.is_empty() { return [lead] }
+  blank: List<Text> = ["", "", ""]
+  List.filled_by(
+    node.attempts.size,
+    at => (if at == 0 { lead } else { blank }) + [describe(node.attempts[at])],
+  )
+}
+
 // Lists the nodes in the rack's order, with a line for each child that ended.
 pub fn final_list(all: [Node]) -> Text {
-  var rows: List<List<Text>> = [["NODE", "RESULT", "RESTARTS", "CHILDREN"]]
-  for node in all {
-    var lead: List<Text> = [node.name, verdict(node).name, "{node.restarts()}"]
-    if node.attempts.is_empty() { rows.push(lead) }
-    for attempt in node.attempts {
-      rows.push(lead + [describe(attempt)])
-      lead = ["", "", ""]
-    }
+  // It begins with a table that has a heading, and then all of each node's rows.
+  claim any unicode.format_table(rows, _) returned text {
+    result.starts_with(text) and rows.size > 0 and rows[1..] == all.flat_map(node => rows_of(node))
   }
 
+  heading: List<Text> = ["NODE", "RESULT", "RESTARTS", "CHILDREN"]
+  rows = [heading] + all.flat_map(node => rows_of(node))
   var totals = "{count(all, :passed)} passed, {count(all, :failed)} failed"
   if count(all, :unfinished) > 0 { totals += ", {count(all, :unfinished)} unfinished" }
   "{unicode.format_table(rows, [:left, :left, :right])}{totals}\n"

@@ -29,6 +29,8 @@ pub fn Runner.new(take burn_in: BurnIn, program: Program) -> Runner {
 
 // Kills any children that are left, and returns what became of each node.
 pub fn Runner.finish(take self) -> List<Node> {
+  claim result == old @burn_in.nodes
+
   @display.erase()
   @children.stop_all()
   (take @burn_in).finish()
