@@ -18,6 +18,10 @@ import ./simulated_node
 // There's no other way to start a child than the one that asks for admission.
 claim never uses exec.start except [Runner.start_next]
 
+// Nor is there another way to count a sign of life or an exit than those that have claims.
+claim never uses BurnIn.hear except [Runner.listen]
+claim never uses BurnIn.end_attempt except [Runner.listen, Runner.start_next]
+
 // Burns in a simulated rack of servers without tripping its breaker.
 type Action =
   | run(rack: cli.File, Run)    // burn in every node that a CSV file lists

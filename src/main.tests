@@ -41,6 +41,23 @@ test "the exit code is 0 if every node passes" with scenarios {
   })
 }
 
+test "by default a child may be silent for 30 seconds, and a node gets 2 restarts" with scenarios {
+  with_tool(() => {
+    scenarios.write_file(
+      "mute.csv",
+      "name,idle,surge,stress,ramp,faults\na,1,2,2,0s,{"hang@0s ".repeat(9)}",
+    )
+    expect run_command("run mute.csv --breaker 2 --duration 1h").stdout == """
+      NODE  RESULT  RESTARTS  CHILDREN
+      a     failed         2  hung after 30s: signal 9
+                              hung after 30s: signal 9
+                              hung after 30s: signal 9
+      0 passed, 1 failed
+
+      """
+  })
+}
+
 test "Ctrl-C ends the run with the list so far" with scenarios {
   with_tool(() => {
     process = start_command("run rack.csv --breaker 700 --duration 10s")

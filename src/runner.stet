@@ -103,6 +103,24 @@ fn Runner.start_next(edit self) -> Bool {
 // Waits for up to `limit` for news of the children, and acts on it. Returns false if there was
 // none.
 fn Runner.listen(edit self, limit: Duration) -> Bool {
+  // A child's standard output is a sign of life, and nothing else is.
+  claim before BurnIn.hear(_, node) {
+    last Children<Size>.next returned some(:output(source, _)) and source == node
+  }
+
+  claim after Children<Size>.next returned some(:output(node, _)) { BurnIn.hear(_, node) called }
+
+  // Each exit is recorded for its own node, with its own status, and none is made up.
+  claim before BurnIn.end_attempt(_, node, status) {
+    last Children<Size>.next returned some(:exited(source, run))
+      and source == node
+      and status == status_of(run)
+  }
+
+  claim after Children<Size>.next returned some(:exited(node, _)) {
+    BurnIn.end_attempt(_, node) called
+  }
+
   tasks.limit_waits(limit, () => @children.wait())
   _ = @update_clock()
   var has_news = false
@@ -110,7 +128,7 @@ fn Runner.listen(edit self, limit: Duration) -> Bool {
     has_news = true
     match event {
       :output(node, _) => if @burn_in.hear(node) is some(until) { @log(node, :surging(until)) }
-      :exited(node, result) => @end_attempt(node, status_of(result))
+      :exited(node, run) => @end_attempt(node, status_of(run))
       :error(node, bytes) => {
         edit kept = @errors.get_or_insert(node, [])
         kept = copy (kept + bytes).last_items(kept_error_bytes)
@@ -122,8 +140,23 @@ fn Runner.listen(edit self, limit: Duration) -> Bool {
   has_news
 }
 
-fn status_of(result: exec.RunResult) -> Status {
-  match (result.status, result.stop_result) {
+// `stop_result` is how a child ended after it was told to stop. That can be an ordinary exit, if it
+// came just ahead of the kill.
+fn status_of(run: exec.RunResult) -> Status {
+  // An exit is only called unseen if neither field has one.
+  claim (result is :never_exited)
+    == (run.status is not :exited(_) | :killed(_)
+      and run.stop_result is not some(:exited(_) | :killed(_)))
+
+  // Otherwise it's reported as it was seen.
+  claim match result {
+    :exited(code) => run.status == :exited(code) or run.stop_result == :exited(code)
+    :killed(signal) => run.status == :killed(signal) or run.stop_result == :killed(signal)
+    :never_exited => true
+    :not_started(_) => false
+  }
+
+  match (run.status, run.stop_result) {
     (:exited(code), _) | (_, some(:exited(code))) => :exited(code)
     (:killed(signal), _) | (_, some(:killed(signal))) => :killed(signal)
     else => :never_exited

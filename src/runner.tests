@@ -82,6 +82,23 @@ test "a child that won't exit when it's asked to is killed" {
   expect statuses(burn(["a"], 500)[0]) == [:killed(9), :exited(0)]
 }
 
+test "a child that exits just as it's killed keeps its exit code, and is restarted" {
+  code = each(0, 5)
+  plan("a", [Script { steps: heartbeats(1) + [:sleep(3s)], code }])
+  Exec.signal.answer_next(:done)  // Its own exit comes before the kill takes effect.
+  [a] = burn(["a"], 500) else panic("there's one")
+  expect statuses(a) == [:exited(code), :exited(0)] and a.attempts[0].ending == :hung
+}
+
+test "a child that only prints errors has hung, though it would exit cleanly in time" {
+  working = each(0, 2)
+  var steps = heartbeats(working)
+  for _ in working..11 { steps.extend([:stderr("retrying\n"), :sleep(1s)]) }
+  plan("a", [Script { ..healthy(), steps }])
+  [a] = burn(["a"], 500) else panic("there's one")
+  expect statuses(a) == [:killed(9), :exited(0)] and a.attempts[0].ending == :hung
+}
+
 test "a hung child is killed even if another never stops printing" {
   var chatter = List<ScriptStep>()
   for _ in 0..6000 { chatter.extend([:stdout("alive\n"), :sleep(1ms)]) }
