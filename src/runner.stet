@@ -80,6 +80,31 @@ fn Runner.start_next(edit self) -> Bool {
   claim before exec.start(_, _) { last BurnIn.start_next returned some(_) }
   claim exec.start.calls.size <= 1
 
+  // It runs the command of the node that was admitted, and is watched as that node's child.
+  claim before Program.command(_, position, node) {
+    last BurnIn.start_next returned some(admitted)
+      and position == admitted
+      and (old @burn_in.nodes).get(admitted) is some(was)
+      and node.name == was.name
+      and node.attempts == was.attempts
+  }
+
+  claim before exec.start(command, _) {
+    last Program.command returned made and identical(command, made)
+  }
+
+  claim before Children<Size>.add(_, key) {
+    last BurnIn.start_next returned some(admitted) and key == admitted
+  }
+
+  // An attempt is only ended here if that node's child didn't start.
+  claim before BurnIn.end_attempt(_, node, status) {
+    last BurnIn.start_next returned some(admitted)
+      and node == admitted
+      and status is :not_started(_)
+      and not exec.start returned :started(_)
+  }
+
   _ = @update_clock()
   node = @burn_in.start_next() else return false
 
@@ -170,6 +195,25 @@ fn Runner.end_attempt(edit self, node: Size, status: Status) {
 }
 
 fn Runner.check_children(edit self, polled_at: Duration) {
+  // A child is only judged if it's seen to be alive after `polled_at`.
+  claim before BurnIn.check(_, node, alive_at) {
+    alive_at == polled_at
+      and last Children<Size>.child(_, key) returned some(child)
+      and key == node
+      and last Exec.has_ended(asked) returned false
+      and asked == child
+  }
+
+  // Each order is carried out, and only a hung child is killed.
+  claim before Children<Size>.stop(_, key) {
+    last BurnIn.check(_, node) returned some(:kill) and key == node
+  }
+
+  claim after BurnIn.check(_, node) returned some(:kill) { Children<Size>.stop(_, node) called }
+  claim after BurnIn.check(_, node) returned some(:ask_to_exit) {
+    Exec.signal(_, :term) called and BurnIn.await_response(_, node) called
+  }
+
   for node in 0..@burn_in.nodes.size {
     if not (@burn_in.nodes[node].next_check() is some(due) and due <= polled_at) { continue }
 
