@@ -1,7 +1,7 @@
 // The whole rack's burn-in. It ties each node's phase to its power, and decides who starts next.
 // It uses no ports: the runner tells it what happened, and carries out what it decides.
-import ./nodes { Node, Order, Phase, Rules, Status }
-import ./power { Load, Profile, Watts, admits }
+import ./nodes { Node, Order, Phase, Rules, Status, has_restart_coming }
+import ./power { Load, Profile, Watts, admits, share_of }
 import ./schedule { Reservation, Schedule }
 
 pub data Server { name: Text, profile: Profile }
@@ -34,7 +34,7 @@ pub type BurnIn {
   // From its first start to its last exit, through every restart, a node keeps its stress draw.
   claim every node in 0..@nodes.size {
     if @nodes[node].phase is not :waiting | :passed | :failed {
-      @schedule.slots[node].reserved(@schedule.now) >= @schedule.slots[node].profile.stress
+      share_of(@schedule.slots[node], @schedule.now) >= @schedule.slots[node].profile.stress
     }
   }
   // Exactly the nodes that hold power have a reservation, and it's their own.
@@ -69,7 +69,7 @@ pub fn BurnIn.advance(edit self, now: Duration) { @schedule.advance(now) }
 // or they could take the room that its surge needs.
 fn candidates(all: [Node]) -> List<Size> {
   claim every position in result { position < all.size }
-  claim if all.any(node => node.is_owed_restart()) {
+  claim if all.any(node => has_restart_coming(node)) {
     every position in result { all[position].phase is :restarting }
   }
 
@@ -89,7 +89,7 @@ pub fn BurnIn.start_next(edit self) -> Size? {
   // No fresh start goes ahead of a restart.
   claim if result is some(node) and (old @nodes)[node].phase is :waiting {
     every other in old @nodes {
-      other.phase is not :restarting and not other.is_owed_restart()
+      other.phase is not :restarting and not has_restart_coming(other)
     }
   }
 

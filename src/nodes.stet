@@ -61,8 +61,22 @@ pub fn Node.restarts(self) -> Int {
   if @phase is :waiting or @phase.has_child() { @attempts.size } else { @attempts.size - 1 }
 }
 
+// The node's latest child has failed, and it may have another. The claims use this, and the code
+// uses `is_owed_restart`. Keep them apart, or one slip would change both.
+pub spec fn has_restart_coming(node: Node) -> Bool {
+  failures = match node.phase {
+    :restarting => node.attempts.size
+    :killing(_) => node.attempts.size + 1
+    else => return false
+  }
+
+  failures <= node.rules.restarts
+}
+
 // True from the moment of a failure until the replacement starts.
 pub fn Node.is_owed_restart(self) -> Bool {
+  claim result == has_restart_coming(self)
+
   @phase is :restarting or (@phase is :killing(_) and @attempts.size < @rules.restarts)
 }
 
@@ -144,6 +158,11 @@ pub fn Node.end_attempt(edit self, status: Status, now: Duration) {
   claim (@phase is :passed) == (old @phase is :finishing(_, _) and status is :exited(0))
   claim (@phase is :stuck) == (status is :never_exited)
   claim @phase is :passed | :stuck | :restarting | :failed
+
+  // While a hung child is being killed, it's already known whether a restart will follow.
+  claim if old @phase is :killing(_) and status is not :never_exited {
+    (@phase is :restarting) == has_restart_coming(old self)
+  }
 
   attempt = match @phase {
     :starting(_) => Attempt { ending: :early, ran: 0s, status }

@@ -21,7 +21,27 @@ pub type Load =
 
 pub data Slot { profile: Profile, load: Load }
 
+// The claims measure power by these spec functions, which no code uses. Keep them apart from the
+// methods that they check, or one slip would change both.
+spec fn has_child(slot: Slot) -> Bool { slot.load is :starting | :running(_) }
+
+spec fn is_surging(slot: Slot, at: Duration) -> Bool {
+  slot.load is :starting or (slot.load is :running(surge_ends) and at < surge_ends)
+}
+
+spec fn draw_of(slot: Slot, at: Duration) -> Int {
+  if is_surging(slot, at) { return slot.profile.surge }
+  if has_child(slot) { slot.profile.stress } else { slot.profile.idle }
+}
+
+// A surge may give way to stress at any time, so a node that's surging needs room for either.
+pub spec fn share_of(slot: Slot, at: Duration) -> Int {
+  if slot.load is :idle { slot.profile.idle } else { max(draw_of(slot, at), slot.profile.stress) }
+}
+
 pub fn Slot.predicted(self, at: Duration) -> Int {
+  claim result == draw_of(self, at)
+
   match @load {
     :idle | :kept => @profile.idle
     :starting => @profile.surge
@@ -32,7 +52,7 @@ pub fn Slot.predicted(self, at: Duration) -> Int {
 // The power that no other node may count on. It never rises as time passes, which is why `admits`
 // only has to look at one instant.
 pub fn Slot.reserved(self, at: Duration) -> Int {
-  claim result >= @predicted(at)
+  claim result == share_of(self, at) and result >= draw_of(self, at)
 
   match @load {
     :idle => @profile.idle
@@ -52,11 +72,11 @@ pub fn Slot.settled(self) -> Int {
 }
 
 pub spec fn predicted_draw(schedule: [Slot], at: Duration) -> Int {
-  schedule.sum(slot => slot.predicted(at))
+  schedule.sum(slot => draw_of(slot, at))
 }
 
 pub spec fn reserved_power(schedule: [Slot], at: Duration) -> Int {
-  schedule.sum(slot => slot.reserved(at))
+  schedule.sum(slot => share_of(slot, at))
 }
 
 pub spec fn with_load(schedule: [Slot], node: Size, load: Load) -> [Slot] {
