@@ -1,6 +1,8 @@
 // The whole rack's burn-in. It ties each node's phase to its power, and decides who starts next.
 // It uses no ports: the runner tells it what happened, and carries out what it decides.
-import ./nodes { Node, Order, Phase, Rules, Status, has_restart_coming }
+import ./nodes {
+  Node, Order, Phase, Rules, Status, has_missed_deadline, has_restart_coming, has_run_its_time,
+}
 import ./power { Load, Profile, Watts, admits, share_of }
 import ./schedule { Reservation, Schedule }
 
@@ -44,12 +46,29 @@ pub type BurnIn {
       none => @schedule.slots[node].load is :idle
     }
   }
+  // The rack stays as it was given, and no status is ever dropped.
+  claim every method {
+    @schedule.breaker == old @schedule.breaker
+      and @nodes.size == old @nodes.size
+      and every node in 0..@nodes.size {
+        @schedule.slots[node].profile == (old @schedule.slots)[node].profile
+          and @nodes[node].name == (old @nodes)[node].name
+          and @nodes[node].rules == (old @nodes)[node].rules
+          and (old @nodes)[node].attempts.is_prefix_of(@nodes[node].attempts)
+      }
+  }
+
+spec fn differ_only_at(before: [Node], after: [Node], node: Int) -> Bool {
+  after.size == before.size
+    and every other in 0..after.size { other == node or after[other] == before[other] }
+}
 
 pub fn BurnIn.new(servers: [Server], breaker: Watts, rules: Rules) -> BurnIn {
   claim if succeeds {
     result.schedule.breaker == breaker
       and result.schedule.slots.map(slot => slot.profile) == servers.map(server => server.profile)
       and result.nodes.all(node => node.rules == rules and node.phase is :waiting)
+      and result.nodes.map(node => node.name) == servers.map(server => server.name)
   }
 
   schedule =
@@ -84,7 +103,13 @@ fn candidates(all: [Node]) -> List<Size> {
 
 // Admits one node, whose child the caller has to start, or returns none if they all have to wait.
 pub fn BurnIn.start_next(edit self) -> Size? {
-  claim if result is some(node) { node < @nodes.size and @nodes[node].phase is :starting(_) }
+  claim if result is some(node) {
+    node < @nodes.size
+      and @nodes[node].phase is :starting(_)
+      and differ_only_at(old @nodes, @nodes, node)
+  } else {
+    @nodes == old @nodes
+  }
 
   // No fresh start goes ahead of a restart.
   claim if result is some(node) and (old @nodes)[node].phase is :waiting {
@@ -106,11 +131,27 @@ pub fn BurnIn.start_next(edit self) -> Size? {
 }
 
 // See `Node.await_response`.
-pub fn BurnIn.await_response(edit self, node: Size) { @nodes[node].await_response(@schedule.now) }
+pub fn BurnIn.await_response(edit self, node: Size) {
+  claim differ_only_at(old @nodes, @nodes, node)
+
+  @nodes[node].await_response(@schedule.now)
+}
 
 // The node's child has printed something. Returns when its surge ends, if that was its first
 // output.
 pub fn BurnIn.hear(edit self, node: Size) -> Duration? {
+  require node < @nodes.size
+  claim differ_only_at(old @nodes, @nodes, node)
+
+  // A child's burn-in and its surge are both timed from its first output.
+  claim if (old @nodes)[node].phase is :starting(_) {
+    @nodes[node].phase is :running(since, _)
+      and since == @schedule.now
+      and @schedule.slots[node].load == :running(since + @schedule.slots[node].profile.ramp)
+  } else {
+    @schedule.slots == old @schedule.slots
+  }
+
   is_first = @nodes[node].phase is :starting(_)
   @nodes[node].hear(@schedule.now)
   if not is_first { return none }
@@ -121,11 +162,17 @@ pub fn BurnIn.hear(edit self, node: Size) -> Duration? {
 
 // See `Node.check`.
 pub fn BurnIn.check(edit self, node: Size, alive_at: Duration) -> Order? {
+  require node < @nodes.size
+  claim differ_only_at(old @nodes, @nodes, node)
+  claim (result is some(:kill)) == has_missed_deadline((old @nodes)[node], alive_at)
+  claim (result is some(:ask_to_exit)) == has_run_its_time((old @nodes)[node], alive_at)
+
   @nodes[node].check(alive_at, @schedule.now)
 }
 
 pub fn BurnIn.end_attempt(edit self, node: Size, status: Status) {
   require node < @nodes.size
+  claim differ_only_at(old @nodes, @nodes, node)
   claim @nodes[node].attempts.map(attempt => attempt.status)
     == (old @nodes)[node].attempts.map(attempt => attempt.status) + [status]
 

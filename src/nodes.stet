@@ -1,6 +1,7 @@
 // One node's burn-in: when its child has hung or run long enough, and what each exit means.
 
 pub data Rules { duration: Duration, restarts: Size, hang_after: Duration }
+  where duration > 0s and hang_after > 0s
 
 // A `deadline` is when the child counts as hung.
 pub type Phase =
@@ -49,7 +50,11 @@ pub type Node {
     :passed | :stuck => 1 <= @attempts.size <= @rules.restarts + 1
     else => @attempts.size <= @rules.restarts
   }
-  claim every method { @rules == old @rules }
+  claim every method { @name == old @name and @rules == old @rules }
+  // Only `end_attempt` records a child's end, or takes a child away.
+  claim every method except [end_attempt] {
+    @attempts == old @attempts and (@phase.has_child() or @phase == old @phase)
+  }
 
 pub fn Node.new(name: Str, rules: Rules) -> Node { Node { name, rules } }
 
@@ -82,7 +87,7 @@ pub fn Node.is_owed_restart(self) -> Bool {
 
 pub fn Node.start(edit self, now: Duration) {
   require @phase is :waiting | :restarting
-  claim @phase is :starting(_) and @attempts == old @attempts
+  claim @phase == :starting(now + @rules.hang_after)
 
   @phase = :starting(now + @rules.hang_after)
 }
@@ -90,7 +95,11 @@ pub fn Node.start(edit self, now: Duration) {
 // The child has just been started or asked to exit. Its time to respond counts from now, since this
 // program may have been paused after it decided to do that.
 pub fn Node.await_response(edit self, now: Duration) {
-  claim @attempts == old @attempts
+  claim @phase == match old @phase {
+    :starting(_) => :starting(now + @rules.hang_after)
+    :finishing(ran, _) => :finishing(ran, now + @rules.hang_after)
+    else => old @phase
+  }
 
   match @phase {
     :starting(_) => @phase = :starting(now + @rules.hang_after)
@@ -104,7 +113,13 @@ pub fn Node.hear(edit self, now: Duration) {
   // Each child's burn-in starts over, from when it's first heard.
   claim if old @phase is :starting(_) { @phase is :running(since, _) and since == now }
   claim if old @phase is :running(began, _) { @phase is :running(since, _) and since == began }
-  claim @attempts == old @attempts
+
+  // Output puts off the deadline of a child that's at work, and does nothing for any other.
+  claim if old @phase is :starting(_) | :running(_, _) {
+    @phase is :running(_, deadline) and deadline == now + @rules.hang_after
+  } else {
+    @phase == old @phase
+  }
 
   match @phase {
     :starting(_) => @phase = :running(now, now + @rules.hang_after)
@@ -115,6 +130,12 @@ pub fn Node.hear(edit self, now: Duration) {
 
 // When `check` will have an order, unless the child is heard from first.
 pub fn Node.next_check(self) -> Duration? {
+  claim every at: Duration {
+    if has_missed_deadline(self, at) or has_run_its_time(self, at) {
+      result is some(due) and due <= at
+    }
+  }
+
   match @phase {
     :starting(deadline) | :finishing(_, deadline) => deadline
     :running(since, deadline) => min(since + @rules.duration, deadline)
@@ -122,18 +143,33 @@ pub fn Node.next_check(self) -> Duration? {
   }
 }
 
+pub spec fn has_missed_deadline(node: Node, at: Duration) -> Bool {
+  match node.phase {
+    :starting(deadline) | :running(_, deadline) | :finishing(_, deadline) => deadline <= at
+    else => false
+  }
+}
+
+pub spec fn has_run_its_time(node: Node, at: Duration) -> Bool {
+  node.phase is :running(since, deadline) and at < deadline and at - since >= node.rules.duration
+}
+
 // Whether `check` would take the child to be hung.
 pub fn Node.is_overdue(self, at: Duration) -> Bool {
+  claim result == has_missed_deadline(self, at)
+
   @phase is :starting(deadline) | :running(_, deadline) | :finishing(_, deadline) and at >= deadline
 }
 
 // Judges a child that was still alive at `alive_at`, and whose output up to then has been heard.
 pub fn Node.check(edit self, alive_at: Duration, now: Duration) -> Order? {
-  claim (result is some(:ask_to_exit))
-    == (old @phase is :running(since, deadline)
-      and alive_at < deadline
-      and alive_at - since >= @rules.duration)
-  claim @attempts == old @attempts
+  claim (result is some(:kill)) == has_missed_deadline(old self, alive_at)
+  claim (result is some(:ask_to_exit)) == has_run_its_time(old self, alive_at)
+  claim match result {
+    some(:kill) => @phase is :killing(_)
+    some(:ask_to_exit) => @phase is :finishing(_, _)
+    none => @phase == old @phase
+  }
 
   match @phase {
     :starting(deadline) if alive_at >= deadline => @phase = :killing(0s)
