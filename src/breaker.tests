@@ -1,5 +1,6 @@
 // These tests put a meter on the rack while the real main runs. The meter knows nothing of the
 // schedule: it goes by which child processes are alive, and for how long they have been.
+import exec
 import sim
 import unix
 import server/scenarios { HostProcess, process_with_pid, run_command, start_command, wait }
@@ -36,18 +37,56 @@ fn live_children() -> List<Child> {
   Meter.children().filter(child => child.process.exit_code() is none)
 }
 
+fn Child.draw(self, machine: Machine) -> Int {
+  if scenarios.now() - @began_ms < machine.ramp_ms { machine.surge } else { machine.stress }
+}
+
 fn metered_draw(rack: [Machine]) -> Int {
   var watts = rack.sum(machine => machine.idle)
   for child in live_children() {
     machine = rack.first_where(each => each.name == child.name) else panic("it's in the rack")
-    is_ramping = scenarios.now() - child.began_ms < machine.ramp_ms
-    watts += (if is_ramping { machine.surge } else { machine.stress }) - machine.idle
+    watts += child.draw(machine) - machine.idle
   }
 
   watts
 }
 
-fn with_rack(rack: [Machine], breaker: Int, scene: fn()) {
+// The draw, if every node that's partway through its burn-in drew at least its stress draw, even
+// between a failed child and the next.
+fn metered_need(rack: [Machine], restarts: Int) -> Int {
+  children = Meter.children()
+  rack.sum(machine => {
+    latest = children.last_where(child => child.name == machine.name) else return machine.idle
+    code = latest.process.exit_code() else return max(latest.draw(machine), machine.stress)
+
+    // A fault can stop a child before it reaches the meter, and that still uses up an attempt.
+    attempts = Exec.spawn.calls.count(call => call.args.run.words().last() == machine.name)
+    if code != 0 and attempts <= restarts { machine.stress } else { machine.idle }
+  })
+}
+
+// The nodes that got a fresh start between another's failure and its restart. This goes by the log,
+// since only that says when a failure was noticed.
+fn queue_jumpers(log: [Text]) -> List<Text> {
+  var starts = List<Text>(), starts_before_failure = Map<Text, Int>(), jumpers = List<Text>()
+  for line in log {
+    [_, event, _, node, ..] = line.words().list() else continue
+    match event {
+      "start" => starts.push(node)
+      "hang" | "failure" => _ = starts_before_failure.get_or_insert(node, starts.size)
+      "restart" => {
+        earlier = starts_before_failure.swap_remove(node) else panic("a restart follows a failure")
+        jumpers.extend(starts[earlier..])
+      }
+      else => {}
+    }
+  }
+
+  jumpers
+}
+
+// Runs the scene, and checks throughout that the breaker holds and no failed node loses its power.
+fn with_rack(rack: [Machine], breaker: Int, restarts: Int, scene: fn()) {
   var file = "name,idle,surge,stress,ramp,faults\n"
   for Machine { name, idle, surge, stress, ramp_ms, faults } in rack {
     file.add("{name},{idle},{surge},{stress},{ramp_ms}ms,{faults}\n")
@@ -58,7 +97,11 @@ fn with_rack(rack: [Machine], breaker: Int, scene: fn()) {
     autostart: false,
     files: [("rack.csv", file)],
     other_programs: _ => metered_child(),
-    () => { always(() => metered_draw(rack) <= breaker, scene) },
+    () => {
+      began = scenarios.checkpoint()
+      always(() => metered_draw(rack) <= breaker and metered_need(rack, restarts) <= breaker, scene)
+      expect queue_jumpers(began.log_lines()) == []
+    },
   )
 }
 
@@ -75,8 +118,41 @@ const tight_rack: List<Machine> = [
   },
 ]
 
+// Only one of these can run at a time, so b would get a's power if a ever let go of it.
+const full_rack: List<Machine> = [
+  Machine { name: "a", idle: 100, surge: 300, stress: 300, ramp_ms: 0, faults: "crash@1s hang@0s" },
+  Machine { name: "b", idle: 100, surge: 300, stress: 300, ramp_ms: 0, faults: "" },
+]
+
+test "a failed node's power waits for its restart, whatever is delayed or killed"
+    with scenarios, Meter = FakeMeter {} {
+  with_rack(full_rack, 400, restarts: 2, () => {
+    _ = simulate(() => run_command("run rack.csv --breaker 400 --duration 3s --hang-after 2s"))
+    expect Meter.children().map(child => child.name).is_sorted()
+  })
+}
+
+test "the meter counts a failed node's power while its restart has to wait"
+    with scenarios, Meter = FakeMeter {} {
+  rack = [Machine { ..full_rack[0], surge: 400 }, full_rack[1]]
+  with_rack(rack, 600, restarts: 2, () => {
+    process = start_command("run rack.csv --breaker 600 --duration 3s --hang-after 2s")
+    wait(2s)
+    expect metered_draw(rack) == 400 and metered_need(rack, 2) == 600
+    expect process.wait_for_exit(1m) == 0 and metered_need(rack, 2) == 200
+  })
+}
+
+expect queue_jumpers([
+  "warn: hang at=1 a",
+  "info: start at=2 b",
+  "warn: failure at=3 a",
+  "info: restart at=4 a",
+  "info: start at=5 c",
+]) == ["b"]
+
 test "the meter reads each surge" with scenarios, Meter = FakeMeter {} {
-  with_rack(tight_rack, 950, () => {
+  with_rack(tight_rack, 950, restarts: 1, () => {
     process = start_command("run rack.csv --breaker 950 --duration 4s --hang-after 2s --restarts 1")
     wait(1s)
     expect metered_draw(tight_rack) == 750
@@ -124,7 +200,7 @@ test "any rack stays under its breaker, and each node ends as its faults say" (
   }
 
   breaker = 40 + most + spare
-  with_rack(rack, breaker, () => {
+  with_rack(rack, breaker, restarts: 2, () => {
     result = run_command("run rack.csv --breaker {breaker} --duration 3s --hang-after 2s")
     expect results(result.stdout) == expected
   })
@@ -132,7 +208,7 @@ test "any rack stays under its breaker, and each node ends as its faults say" (
 
 test "whatever is delayed or killed, the breaker holds and every pass is earned"
     with scenarios, Meter = FakeMeter {} {
-  with_rack(tight_rack, 950, () => {
+  with_rack(tight_rack, 950, restarts: 2, () => {
     result = simulate(() => run_command("run rack.csv --breaker 950 --duration 3s --hang-after 2s"))
     for machine in tight_rack {
       if results(result.stdout).any(line => line.starts_with("{machine.name} passed")) {
@@ -149,7 +225,7 @@ test "whatever is delayed or killed, the breaker holds and every pass is earned"
 test "no child outlives a signal, whenever it comes" with scenarios, Meter = FakeMeter {} {
   delay = 700ms * each(0..10)
   signal = each(unix.SignalKind.term, :hup, :kill)
-  with_rack(tight_rack, 950, () => {
+  with_rack(tight_rack, 950, restarts: 2, () => {
     process = start_command("run rack.csv --breaker 950 --duration 4s --hang-after 2s")
     wait(delay)
     process.signal(signal)
