@@ -3,8 +3,10 @@
 import ./nodes {
   Node, Order, Phase, Rules, Status, has_missed_deadline, has_restart_coming, has_run_its_time,
 }
-import ./power { Load, Profile, Watts, admits, share_of }
-import ./schedule { Reservation, Schedule }
+import ./power { Load, Profile, Watts, admits, reserved_power, share_of, with_load }
+import ./schedule {
+  Reservation, Schedule, fits_once_settled, nothing_to_wait_for, one_holder_fits, settled_power,
+}
 
 pub data Server { name: Text, profile: Profile }
 
@@ -20,6 +22,11 @@ spec fn is_accounted_for(phase: Phase, load: Load) -> Bool {
     :killing(_) | :stuck => load is :starting | :running(_)
     :restarting => load is :kept
   }
+}
+
+// The node can run while all the others are idle.
+spec fn fits_alone(profiles: [Profile], breaker: Watts, profile: Profile) -> Bool {
+  profiles.sum(each => each.idle) - profile.idle + max(profile.surge, profile.stress) <= breaker
 }
 
 // The three lists are in the rack's order, and a node is known by its position.
@@ -46,6 +53,9 @@ pub type BurnIn {
       none => @schedule.slots[node].load is :idle
     }
   }
+  claim every slot in @schedule.slots {
+    fits_alone(@schedule.slots.map(each => each.profile), @schedule.breaker, slot.profile)
+  }
   // The rack stays as it was given, and no status is ever dropped.
   claim every method {
     @schedule.breaker == old @schedule.breaker
@@ -64,6 +74,11 @@ spec fn differ_only_at(before: [Node], after: [Node], node: Int) -> Bool {
 }
 
 pub fn BurnIn.new(servers: [Server], breaker: Watts, rules: Rules) -> BurnIn {
+  // A rack is only refused if some node couldn't run even alone.
+  claim succeeds == every server in servers {
+    fits_alone(servers.map(each => each.profile), breaker, server.profile)
+  }
+
   claim if succeeds {
     result.schedule.breaker == breaker
       and result.schedule.slots.map(slot => slot.profile) == servers.map(server => server.profile)
@@ -92,6 +107,14 @@ fn candidates(all: [Node]) -> List<Size> {
     every position in result { all[position].phase is :restarting }
   }
 
+  claim every position, node in all {
+    if node.phase is :restarting { result.has(position) }
+  }
+
+  claim if not all.any(node => has_restart_coming(node)) {
+    every position, node in all { result.has(position) == (node.phase is :waiting) }
+  }
+
   phase: Phase = if all.any(node => node.is_owed_restart()) { :restarting } else { :waiting }
   var found = List<Size>()
   for position, node in all {
@@ -99,6 +122,32 @@ fn candidates(all: [Node]) -> List<Size> {
   }
 
   found
+}
+
+// No child is left, not even a stuck one, and some node isn't done.
+spec fn needs_a_start(all: [Node]) -> Bool {
+  all.all(node => node.phase is :waiting | :restarting | :passed | :failed)
+    and all.any(node => node.phase is :waiting | :restarting)
+}
+
+proof fn someone_can_start(burn_in: BurnIn) {
+  claim if needs_a_start(burn_in.nodes) {
+    any node in 0..burn_in.nodes.size {
+      fits_once_settled(burn_in.schedule.slots, burn_in.schedule.breaker, node)
+        and (burn_in.nodes[node].phase is :restarting
+          or (burn_in.nodes[node].phase is :waiting
+            and not burn_in.nodes.any(other => has_restart_coming(other))))
+    }
+  }
+
+  slots = burn_in.schedule.slots
+  if not needs_a_start(burn_in.nodes) { return }
+  if slots.find_where(slot => slot.load is not :idle) is some(holder) {
+    one_holder_fits(burn_in.schedule, holder)
+  } else if burn_in.nodes.find_where(node => node.phase is :waiting) is some(node) {
+    prove settled_power(slots, 0) == slots.map(slot => slot.profile).sum(each => each.idle)
+    prove fits_once_settled(slots, burn_in.schedule.breaker, node)
+  }
 }
 
 // Admits one node, whose child the caller has to start, or returns none if they all have to wait.
@@ -118,7 +167,17 @@ pub fn BurnIn.start_next(edit self) -> Size? {
     }
   }
 
+  // The burn-in never stalls: if no child is left and some node isn't done, one is admitted.
+  claim if needs_a_start(old @nodes) { result is not none }
+
+  proof someone_can_start(self)
   node = try @schedule.next_in_line(candidates(@nodes))
+  prove if needs_a_start(@nodes) {
+    reserved_power(with_load(@schedule.slots, node, :starting), @schedule.now) <= @schedule.breaker
+  } by {
+    nothing_to_wait_for(@schedule.slots, @schedule.breaker, node, @schedule.now)
+  }
+
   if @reservations[node] is some(kept) {
     if not @schedule.restart(kept) { return none }
   } else {

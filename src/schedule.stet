@@ -17,7 +17,31 @@ pub type Schedule {
   claim every at: Duration {
     if at >= @now { predicted_draw(@slots, at) <= @breaker }
   }
+  // Restarts can't all be waiting for each other: a node's surge always fits once the nodes with
+  // smaller surges have let go of their power.
+  claim every slot in @slots {
+    if slot.load is not :idle {
+      settled_power(@slots, excess(slot)) + excess(slot) <= @breaker
+    }
+  }
   claim every method { @breaker == old @breaker }
+
+// How far a node's surge is above its stress draw.
+pub spec fn excess(slot: Slot) -> Int { max(slot.profile.surge - slot.profile.stress, 0) }
+
+// What's reserved once every surge is over, if the nodes with less excess than this have finished.
+pub spec fn settled_power(slots: [Slot], least_excess: Int) -> Int {
+  slots.sum(slot => {
+    is_counted = slot.load is not :idle and excess(slot) >= least_excess
+    if is_counted { slot.profile.stress } else { slot.profile.idle }
+  })
+}
+
+// The node could start once every surge is over, without waiting for another to finish.
+pub spec fn fits_once_settled(slots: [Slot], breaker: Watts, node: Size) -> Bool {
+  slots.get(node) is some(slot)
+    and settled_power(with_load(slots, node, :kept), 0) + excess(slot) <= breaker
+}
 
 // Returns none if the rack would trip the breaker while idle.
 pub fn Schedule.new(profiles: [Profile], breaker: Watts) -> Schedule? {
@@ -102,10 +126,41 @@ pub fn Schedule.release(edit self, take reservation: Reservation) {
 // The node whose surge is furthest above its stress draw goes first, since it's the hardest to add
 // to a rack that has filled up. A node is only skipped if it has to wait for another to finish.
 pub fn Schedule.next_in_line(self, candidates: [Size]) -> Size? {
-  claim if result is some(node) { candidates.has(node) }
+  claim if result is some(node) {
+    candidates.has(node) and fits_once_settled(@slots, @breaker, node)
+  } else {
+    every node in candidates { not fits_once_settled(@slots, @breaker, node) }
+  }
 
   spare = @breaker - @slots.sum(slot => slot.settled())
   candidates
     .filter(node => @slots[node].profile.peak() - @slots[node].settled() <= spare)
     .min_by(node => Int(@slots[node].profile.stress) - @slots[node].profile.peak())
+}
+
+// Of the nodes that hold power, the one with the least excess has room for its surge.
+pub proof fn one_holder_fits(schedule: Schedule, holder: Size) {
+  require holder < schedule.slots.size and schedule.slots[holder].load is not :idle
+  decreases excess(schedule.slots[holder])
+  claim any node in 0..schedule.slots.size {
+    schedule.slots[node].load is not :idle
+      and fits_once_settled(schedule.slots, schedule.breaker, node)
+  }
+
+  slots = schedule.slots
+  least = excess(slots[holder])
+  if slots.find_where(slot => slot.load is not :idle and excess(slot) < least) is some(smaller) {
+    one_holder_fits(schedule, smaller)
+  } else {
+    prove settled_power(slots, least) == settled_power(slots, 0)
+    prove fits_once_settled(slots, schedule.breaker, holder)
+  }
+}
+
+// With no child running, there's no surge to wait for.
+pub proof fn nothing_to_wait_for(slots: [Slot], breaker: Watts, node: Size, at: Duration) {
+  require slots.all(slot => slot.load is :idle | :kept) and fits_once_settled(slots, breaker, node)
+  claim reserved_power(with_load(slots, node, :starting), at) <= breaker
+
+  prove reserved_power(slots, at) == settled_power(slots, 0)
 }
