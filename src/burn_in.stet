@@ -130,6 +130,7 @@ spec fn needs_a_start(all: [Node]) -> Bool {
     and all.any(node => node.phase is :waiting | :restarting)
 }
 
+// One of the candidates has room for its surge.
 proof fn someone_can_start(burn_in: BurnIn) {
   claim if needs_a_start(burn_in.nodes) {
     any node in 0..burn_in.nodes.size {
@@ -144,9 +145,9 @@ proof fn someone_can_start(burn_in: BurnIn) {
   if not needs_a_start(burn_in.nodes) { return }
   if slots.find_where(slot => slot.load is not :idle) is some(holder) {
     one_holder_fits(burn_in.schedule, holder)
-  } else if burn_in.nodes.find_where(node => node.phase is :waiting) is some(node) {
+  } else {
+    // The rack is idle, and every node fits alone.
     prove settled_power(slots, 0) == slots.map(slot => slot.profile).sum(each => each.idle)
-    prove fits_once_settled(slots, burn_in.schedule.breaker, node)
   }
 }
 

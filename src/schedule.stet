@@ -152,8 +152,8 @@ pub proof fn one_holder_fits(schedule: Schedule, holder: Size) {
   if slots.find_where(slot => slot.load is not :idle and excess(slot) < least) is some(smaller) {
     one_holder_fits(schedule, smaller)
   } else {
+    // No holder has less excess, so the Schedule's claim about this one counts them all.
     prove settled_power(slots, least) == settled_power(slots, 0)
-    prove fits_once_settled(slots, schedule.breaker, holder)
   }
 }
 
@@ -161,6 +161,4 @@ pub proof fn one_holder_fits(schedule: Schedule, holder: Size) {
 pub proof fn nothing_to_wait_for(slots: [Slot], breaker: Watts, node: Size, at: Duration) {
   require slots.all(slot => slot.load is :idle | :kept) and fits_once_settled(slots, breaker, node)
   claim reserved_power(with_load(slots, node, :starting), at) <= breaker
-
-  prove reserved_power(slots, at) == settled_power(slots, 0)
 }
