@@ -37,6 +37,28 @@ test "a short terminal shows the nodes that most need watching" {
   expect table_text(80, 5).ends_with("(2 not shown)")
 }
 
+test "a node that's done shows how it ended, and only a stuck one still has power" {
+  profile = Profile { idle: 100, surge: 500, stress: 300, ramp: 0s }
+  servers = ["a", "b", "c"].map(name => Server { name, profile })
+  var rack = BurnIn.new(servers, 1200, Rules { duration: 40s, restarts: 0, hang_after: 1h })
+  for node in 0..3 {
+    expect rack.start_next() == node and rack.hear(node) is not none
+  }
+
+  rack.advance(40s)
+  expect rack.check(0, 40s) == :ask_to_exit
+  rack.end_attempt(0, :exited(0))
+  rack.end_attempt(1, :exited(1))
+  rack.end_attempt(2, :never_exited)
+  expect render(rack, 80, 24)[2..].join("\n") == """
+    a     passed  100 W     100 W       0/0  [####################]
+    b     failed  100 W     100 W       0/0  [....................]
+    c     stuck   300 W     300 W       0/0  [....................]
+    1 stuck, 1 failed, 1 passed
+    """
+  _ = rack.finish()
+}
+
 test "it fits any terminal" {
   width = each(0, 1, 20, 200)
   height = each(0..9)

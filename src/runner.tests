@@ -99,18 +99,36 @@ test "a child that only prints errors has hung, though it would exit cleanly in 
   expect statuses(a) == [:killed(9), :exited(0)] and a.attempts[0].ending == :hung
 }
 
+// Slows the event loop, so that it can't keep up with a child that prints every millisecond.
+data SlowClock {}
+
+SlowClock is Clock {
+  fn monotonic(self) -> MonotonicTime {
+    Sim.delay(2)
+    Clock.monotonic()
+  }
+
+  forward now, monotonic_micros
+}
+
 test "a hung child is killed even if another never stops printing" {
+  sim.set_max_delay(0ms)  // Otherwise a short wait ends before the fake has answered.
   var chatter = List<ScriptStep>()
   for _ in 0..6000 { chatter.extend([:stdout("alive\n"), :sleep(1ms)]) }
   plan("a", [hangs(1)])
   plan("b", [Script { steps: chatter }])
-  _ = tasks.limit_waits(4500ms, () => burn(["a", "b"], 5000))
+  with Clock = SlowClock {} { _ = tasks.limit_waits(4500ms, () => burn(["a", "b"], 5000)) }
   expect starts() == "a b a"
 }
 
 test "a child that can't be started uses up an attempt" {
   plan("a", [Script { runnable: false }])
   expect statuses(burn(["a"], 500)[0]) == [:not_started("it isn't a program"), :exited(0)]
+}
+
+test "a start that the system refuses uses up an attempt, and the reason is kept" {
+  Exec.spawn.answer_next(:failed(:missing))
+  expect statuses(burn(["a"], 500)[0]) == [:not_started("no such file or folder"), :exited(0)]
 }
 
 test "a child that outlives its kill keeps its power from the other nodes" {
