@@ -9,6 +9,9 @@
   ways, so a profile may have either one higher. Both are the node's whole draw, idle included.
 - **What is a hang?** The spec doesn't say. A child hangs if it prints nothing for `--hang-after`,
   or takes that long to exit once it's asked to.
+- **Should time count while the orchestrator is suspended?** It does, but nobody is watching then. A
+  child that hangs meanwhile, or waits because its output has filled the pipe, can still pass if its
+  duration is over by the time the orchestrator resumes, and it then exits with 0.
 
 ## Rules that must always hold
 1. The breaker never trips: the predicted draw, surges included, is within the limit at every instant.
@@ -34,7 +37,9 @@
   power stays reserved. This is the exception to rules 4 to 6: nodes that need that power end as
   "unfinished".
 - SIGINT, SIGTERM and SIGHUP kill the children, and the nodes that weren't done are listed as
-  "unfinished". Nothing is saved, so the next run starts over.
-- Suspending the orchestrator, as with Ctrl-Z, doesn't stop the children or make them count as hung.
+  "unfinished", even one whose child was just being started. Nothing is saved, so the next run starts
+  over.
+- Suspending the orchestrator, as with Ctrl-Z, doesn't suspend the children or make them count as hung.
+- A hung child is killed up to a second late if other children are printing without a break.
 - A name has to be unique, and can't be empty, begin with - or +, or have control characters.
 - If the terminal is too short for every node, the live table shows those in trouble first.

@@ -56,21 +56,53 @@ and has to exit with 0. examples/stress.sh is an outline:
     tmp/main run examples/rack.csv --breaker 3900 --duration 10s --stress examples/stress.sh
 
 ## What's proved
+**The breaker**
 - For any schedule and any candidate start, a start that's admitted keeps the predicted draw within
   the limit at every instant from then on, however long its surge lasts. The admission function only
   refuses one if the node's peak doesn't fit beside what the others have reserved.
-- The predicted draw is within the limit throughout the run, and no child is started without an
-  admission.
+- The predicted draw is within the limit throughout the run. Each child has an admission of its own,
+  gets the command that was made for the admitted node, and is watched as that node's child. The
+  words of that command are only tested.
+
+**Restarts**
 - A node keeps at least its stress draw reserved from its first start until its last exit, through
-  every restart. No node gets a fresh start while another is owed a restart.
+  every restart. From when a crash or a hang is noticed until the restart, no node gets a fresh start.
+- A node is never restarted more often than allowed. It's only failed once its restarts are used up,
+  or no exit was seen for its child.
+
+**Passes and hangs**
 - A node is given the result "passed" exactly if a child was recorded as running the full duration,
-  and then exited with 0.
-- A node is never restarted more often than allowed. It's only failed once its restarts are used up
-  or its child outlives a kill, and every exit status is recorded, in order.
+  and then exited with 0. The exit code is only 0 if every node passed.
+- Only a child's own standard output counts as a sign of life. When a child is checked, it's killed
+  exactly if its deadline has passed, and otherwise asked to exit exactly if it has run the full
+  duration. That it's checked on time, by the right clock, is only tested.
+
+**Exit statuses**
+- Each exit that the event loop takes in is recorded for its own node, with the code or signal that
+  was seen, even if it came just as the child was killed. None is dropped or reordered afterward.
+- The final list's table has every node's name, result and restarts, and a row with each of those
+  statuses. Laying the rows out as text is only tested.
+
+**Progress**
+- A rack that has been read is refused for its power exactly if some node couldn't run even with the
+  rest idle.
+- Whenever no child is left, not even a stuck one, and some node isn't done, a node is admitted when
+  the event loop asks. That the loop keeps asking until the end is only tested.
+
+The proofs are about calls that return, so they don't rule out a panic. They take the system's word
+for what each child printed and how it ended.
+
+## What's checked at run time
+That the clock doesn't go back, that a node has one child at a time, and that it's in the right state
+for each event. If not, the program panics.
 
 ## What's only tested
-- That the event loop reports the children's output, exits and times correctly, which the proofs rely
-  on. Simulated runs check the draw at every step with a separate meter that goes by the live
-  processes, under generated racks, delays and kills. test/run.sh uses real processes.
-- That every node gets its turn, the order of the starts, and that no child outlives the run.
-- Reading the rack file, and the text of the log, the live table and the final list.
+- That real children stay within the prediction. Simulated runs have a separate meter that goes by
+  the live processes, under generated racks, delays and kills. At every step it checks the draw, and
+  that there's room for each failed node's stress draw. Their logs are checked for a fresh start that
+  went ahead of a restart.
+- That a signal or a suspension doesn't fail a healthy node, and that no child outlives the run.
+  test/run.sh tries those with real processes, and suspends a rack of 250.
+- The order of the starts, and that a node starts as soon as there's room beside running children.
+- The options and their defaults, reading the rack file, the final list's totals, and the text of the
+  log and the live table.
