@@ -20,6 +20,7 @@ claim never uses exec.start except [Runner.start_next]
 
 // Nor is there another way to count a sign of life or an exit than those that have claims.
 claim never uses BurnIn.hear except [Runner.listen]
+claim never uses BurnIn.await_response except [Runner.start_next, Runner.check_children]
 claim never uses BurnIn.end_attempt except [Runner.listen, Runner.start_next]
 
 // Burns in a simulated rack of servers without tripping its breaker.

@@ -97,6 +97,8 @@ fn Runner.start_next(edit self) -> Bool {
     last BurnIn.start_next returned some(admitted) and key == admitted
   }
 
+  claim after exec.start returned :started(_) { Children<Size>.add called }
+
   // An attempt is only ended here if that node's child didn't start.
   claim before BurnIn.end_attempt(_, node, status) {
     last BurnIn.start_next returned some(admitted)
