@@ -222,6 +222,19 @@ test "whatever is delayed or killed, the breaker holds and every pass is earned"
   })
 }
 
+test "the children are still heard after the machine has paused"
+    with scenarios, Meter = FakeMeter {} {
+  with_rack(tight_rack, 950, restarts: 2, () => {
+    // In this run, a wait for the children takes a millisecond to be answered.
+    simulate(replay: "random_fault(step, 0), dice(890641)", () => {
+      process = start_command("run rack.csv --breaker 950 --duration 3s --hang-after 2s")
+      wait(7s)
+      expect process.stderr().contains("simulated crash")
+      expect process.wait_for_exit(1m) == 0
+    })
+  })
+}
+
 test "no child outlives a signal, whenever it comes" with scenarios, Meter = FakeMeter {} {
   delay = 700ms * each(0..10)
   signal = each(unix.SignalKind.term, :hup, :kill)
