@@ -19,7 +19,7 @@ pub type Runner {
   errors: Map<Size, List<u8>> = Map(),
 }
 
-const shortest_wait = 1ms
+const shortest_wait = 10ms   // A wait that runs out before it's answered hears nothing.
 const longest_catch_up = 1s  // Otherwise a child that never stops printing would shield a hung one.
 const kept_error_bytes = 200
 

@@ -112,7 +112,6 @@ SlowClock is Clock {
 }
 
 test "a hung child is killed even if another never stops printing" {
-  sim.set_max_delay(0ms)  // Otherwise a short wait ends before the fake has answered.
   var chatter = List<ScriptStep>()
   for _ in 0..6000 { chatter.extend([:stdout("alive\n"), :sleep(1ms)]) }
   plan("a", [hangs(1)])
