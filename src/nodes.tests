@@ -47,6 +47,15 @@ test "a silent child has hung, even if its time is up and it then exits cleanly"
   expect node.phase == :restarting
 }
 
+test "output that's only read after a long pause doesn't vouch for the pause" {
+  var node = running_node()
+  node.hear(1h)
+  expect node.check(1h, 1h) is none
+
+  // It had run for 9 of its 20 seconds.
+  expect node.next_check() == 1h + 11s
+}
+
 test "a child that goes on printing instead of exiting has hung" {
   var node = running_node()
   expect node.check(21s, 22s) == :ask_to_exit

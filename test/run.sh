@@ -44,13 +44,17 @@ expect_text out 'broken  failed         1  ended early after'
 expect_text err 'said="simulated crash"'
 
 # A stress program with a worker process. The node named quitter exits cleanly when the file quit
-# appears, without being asked to.
+# appears, without being asked to. If the file hang appears, it hangs, but still answers SIGTERM.
 cat > burn <<'END'
 #!/bin/sh
 trap 'exit 0' TERM
 sleep 60 &
 echo $! > "$1.worker"
-until [ "$1" = quitter ] && [ -e quit ]; do echo alive; sleep 0.2; done
+until [ "$1" = quitter ] && [ -e quit ]; do
+  echo alive
+  if [ "$1" = quitter ] && [ -e hang ]; then echo "last words"; wait; fi
+  sleep 0.2
+done
 END
 chmod +x burn
 printf 'name,idle,surge,stress,ramp\nsteady,1,2,2,0s\nquitter,1,2,2,0s\n' > pair.csv
@@ -75,6 +79,17 @@ expect_text out 'steady   passed'
 expect_text out 'quitter  failed         0  ended early'
 is_gone "$(cat steady.worker)"
 rm quit
+
+# Nor does a node pass if it hung meanwhile, though its last words are only read afterward.
+start_pair --duration 6s --hang-after 3s --restarts 0
+kill -STOP "$orchestrator"
+touch hang
+sleep 6
+kill -CONT "$orchestrator"
+wait "$orchestrator" || [ $? = 1 ]
+expect_text out 'steady   passed'
+expect_text out 'quitter  failed         0  hung'
+rm hang
 
 # However the orchestrator ends, even its children's workers end with it.
 for signal in KILL TERM; do
