@@ -30,6 +30,15 @@ pub spec fn is_clean_run(attempt: Attempt, duration: Duration) -> Bool {
   attempt.ending is :full_duration and attempt.ran >= duration and attempt.status is :exited(0)
 }
 
+// The most burn-in that a child can be credited with, unless it prints again.
+spec fn most_credit(phase: Phase) -> Duration {
+  match phase {
+    :running(since, deadline) => deadline - since
+    :finishing(ran, _) => ran
+    else => 0s
+  }
+}
+
 // What has to be done to a child.
 pub type Order = ask_to_exit | kill
 
@@ -42,6 +51,12 @@ pub type Node {
   // A node has passed exactly if one child ran the full duration and exited cleanly.
   claim (@phase is :passed) == @attempts.any(attempt => is_clean_run(attempt, @rules.duration))
   claim if @phase is :finishing(ran, _) { ran >= @rules.duration }
+  // Burn-in time is earned by signs of life, and by no more than `hang_after` for each, however late
+  // it's read.
+  claim every method except [hear] { most_credit(@phase) <= max(most_credit(old @phase), 0s) }
+  claim every method {
+    most_credit(@phase) <= max(most_credit(old @phase), 0s) + @rules.hang_after
+  }
   // It gets all of its restarts and no more, and a failed node has a status for each child.
   claim match @phase {
     :waiting => @attempts.size == 0

@@ -177,6 +177,15 @@ test "a pause while the children are being started doesn't make one look hung" {
   }
 }
 
+test "a child that hangs early on is never taken to have finished, wherever a pause falls" {
+  // Only a child whose time is up gets SIGTERM.
+  plan("a", [hangs(each(1, 2, 4))])
+  with Clock = PausingClock { reads_before: each(0..16), pause: each(2s, 5s, 10s, 1m) } {
+    [a] = burn(["a"], 500) else panic("there's one")
+    expect a.attempts[0].ending == :hung and Exec.signals[0] == :kill
+  }
+}
+
 test "the log has each start, surge window, failure and restart" {
   last_words: List<ScriptStep> = [:stderr("warming up\nbad "), :sleep(1s), :stderr("DIMM\n")]
   plan("a", [Script { steps: heartbeats(1) + last_words, code: 3 }, hangs(3), exits(5, 1)])
