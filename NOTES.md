@@ -9,9 +9,6 @@
   ways, so a profile may have either one higher. Both are the node's whole draw, idle included.
 - **What is a hang?** The spec doesn't say. A child hangs if it prints nothing for `--hang-after`,
   or takes that long to exit once it's asked to.
-- **Should time count while the orchestrator is suspended?** It does, but nobody is watching then. A
-  child that hangs meanwhile, or waits because its output has filled the pipe, can still pass if its
-  duration is over by the time the orchestrator resumes, and it then exits with 0.
 
 ## Rules that must always hold
 1. The breaker never trips: the predicted draw, surges included, is within the limit at every instant.
@@ -39,7 +36,9 @@
 - SIGINT, SIGTERM and SIGHUP kill the children, and the nodes that weren't done are listed as
   "unfinished", even one whose child was just being started. Nothing is saved, so the next run starts
   over.
-- Suspending the orchestrator, as with Ctrl-Z, doesn't suspend the children or make them count as hung.
+- Holding the orchestrator up, as with Ctrl-Z, Ctrl-S or a log that nobody reads, doesn't suspend the
+  children or make them count as hung. But if a child goes unheard for `--hang-after` or longer that
+  way, none of that time counts toward its duration.
 - A hung child is killed up to a second late if other children are printing without a break.
 - A name has to be unique, and can't be empty, begin with - or +, or have control characters.
 - If the terminal is too short for every node, the live table shows those in trouble first.

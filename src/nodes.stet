@@ -3,7 +3,8 @@
 pub data Rules { duration: Duration, restarts: Size, hang_after: Duration }
   where duration > 0s and hang_after > 0s
 
-// A `deadline` is when the child counts as hung.
+// A `deadline` is when the child counts as hung. Its burn-in counts from `since`, which `hear`
+// moves later to leave out time that nobody was watching.
 pub type Phase =
   | waiting
   | starting(deadline: Duration)  // The child hasn't printed anything yet.
@@ -51,8 +52,8 @@ pub type Node {
   // A node has passed exactly if one child ran the full duration and exited cleanly.
   claim (@phase is :passed) == @attempts.any(attempt => is_clean_run(attempt, @rules.duration))
   claim if @phase is :finishing(ran, _) { ran >= @rules.duration }
-  // Burn-in time is earned by signs of life, and by no more than `hang_after` for each, however late
-  // it's read.
+  // Burn-in time is earned by signs of life, and by no more than `hang_after` for each, however
+  // late it's read.
   claim every method except [hear] { most_credit(@phase) <= max(most_credit(old @phase), 0s) }
   claim every method {
     most_credit(@phase) <= max(most_credit(old @phase), 0s) + @rules.hang_after
@@ -127,7 +128,11 @@ pub fn Node.await_response(edit self, now: Duration) {
 pub fn Node.hear(edit self, now: Duration) {
   // Each child's burn-in starts over, from when it's first heard.
   claim if old @phase is :starting(_) { @phase is :running(since, _) and since == now }
-  claim if old @phase is :running(began, _) { @phase is :running(since, _) and since == began }
+
+  // A child that's heard in time loses none of its burn-in.
+  claim if old @phase is :running(began, deadline) and now < deadline {
+    @phase is :running(since, _) and since == began
+  }
 
   // Output puts off the deadline of a child that's at work, and does nothing for any other.
   claim if old @phase is :starting(_) | :running(_, _) {
@@ -138,7 +143,14 @@ pub fn Node.hear(edit self, now: Duration) {
 
   match @phase {
     :starting(_) => @phase = :running(now, now + @rules.hang_after)
-    :running(since, _) => @phase = :running(since, now + @rules.hang_after)
+    :running(since, deadline) if now < deadline => @phase = :running(since, now + @rules.hang_after)
+
+    // This program was held up, so the output may be old, and the child may have hung or filled its
+    // pipe since. Its burn-in carries on from where it was last heard.
+    :running(since, deadline) => {
+      ran = deadline - since - @rules.hang_after
+      @phase = :running(now - ran, now + @rules.hang_after)
+    }
     else => {}  // Printing doesn't excuse a child from exiting.
   }
 }
