@@ -43,11 +43,14 @@ fn plan(node: Text, scripts: [Script]) {
   for script in scripts { Exec.register_once(self_exe, script, [node]) }
 }
 
-fn burn(names: [Text], breaker: Watts) -> List<Node> {
-  burn_in = BurnIn.new(names.map(name => Server { name, profile: server }), breaker, rules)
-  var runner = Runner.new(take burn_in, :simulated(names.map(_ => [])))
+fn burn_servers(servers: [Server], breaker: Watts) -> List<Node> {
+  var runner = Runner.new(BurnIn.new(servers, breaker, rules), :simulated(servers.map(_ => [])))
   runner.run()
   runner.finish()
+}
+
+fn burn(names: [Text], breaker: Watts) -> List<Node> {
+  burn_servers(names.map(name => Server { name, profile: server }), breaker)
 }
 
 fn starts() -> Text { Exec.calls.map(words => words[words.size - 1]).join(" ") }
@@ -184,6 +187,32 @@ test "a child that hangs early on is never taken to have finished, wherever a pa
     [a] = burn(["a"], 500) else panic("there's one")
     expect a.attempts[0].ending == :hung and Exec.signals[0] == :kill
   }
+}
+
+// On 600 W, b fits once a's surge is over, and a then can't restart until b has finished.
+const uneven_pair: List<Server> = [
+  Server { name: "a", profile: server },
+  Server { name: "b", profile: Profile { ..server, surge: 300 } },
+]
+
+// Holds the event loop up as it logs the first surge, as a full pipe would.
+shared type BlockingLog { has_blocked: Bool = false }
+
+BlockingLog is Log {
+  fn record(edit self, record: system.LogRecord) {
+    if record.message == "surge" and not @has_blocked {
+      @has_blocked = true
+      Sim.delay(5000)
+    }
+  }
+
+  forward line, is_enabled
+}
+
+test "a node that crashes while the log is blocked restarts ahead of a waiting one" {
+  plan("a", [exits(2, 1)])
+  with Log = BlockingLog {} { _ = burn_servers(uneven_pair, 600) }
+  expect starts() == "a a b"
 }
 
 test "the log has each start, surge window, failure and restart" {
