@@ -215,6 +215,14 @@ test "a node that crashes while the log is blocked restarts ahead of a waiting o
   expect starts() == "a a b"
 }
 
+test "a node that crashes during its surge keeps that headroom, wherever a pause falls" {
+  plan("a", [exits(each(0..4), 1)])
+  with Clock = PausingClock { reads_before: each(0..16), pause: each(2s, 5s, 1m) } {
+    _ = burn_servers(uneven_pair, 600)
+    expect starts().starts_with("a a ") and starts().contains("b")
+  }
+}
+
 test "the log has each start, surge window, failure and restart" {
   last_words: List<ScriptStep> = [:stderr("warming up\nbad "), :sleep(1s), :stderr("DIMM\n")]
   plan("a", [Script { steps: heartbeats(1) + last_words, code: 3 }, hangs(3), exits(5, 1)])
