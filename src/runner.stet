@@ -74,11 +74,22 @@ fn Runner.await_response(edit self, node: Size) {
   @burn_in.await_response(node)
 }
 
+fn Runner.has_unheard_exit(self) -> Bool {
+  for node in 0..@burn_in.nodes.size {
+    if @children.child(node) is some(child) and Exec.has_ended(child) { return true }
+  }
+
+  false
+}
+
 // Returns false if no node could be admitted.
 fn Runner.start_next(edit self) -> Bool {
   // Each child needs an admission of its own.
   claim before exec.start(_, _) { last BurnIn.start_next returned some(_) }
   claim exec.start.calls.size <= 1
+
+  // A child that has ended may be owed a restart, so no node is admitted until its exit is in.
+  claim before BurnIn.start_next(_) { last Runner.has_unheard_exit returned false }
 
   // It runs the command of the node that was admitted, and is watched as that node's child.
   claim before Program.command(_, position, node) {
@@ -108,6 +119,7 @@ fn Runner.start_next(edit self) -> Bool {
   }
 
   _ = @update_clock()
+  if @has_unheard_exit() { return false }
   node = @burn_in.start_next() else return false
 
   // In a tree, the child's exit isn't reported until all that it started is gone too.
