@@ -50,6 +50,7 @@ cat > burn <<'END'
 trap 'exit 0' TERM
 sleep 60 &
 echo $! > "$1.worker"
+echo $$ > "$1.pid"
 until [ "$1" = quitter ] && [ -e quit ]; do
   echo alive
   if [ "$1" = quitter ] && [ -e hang ]; then echo "last words"; wait; fi
@@ -90,6 +91,18 @@ wait "$orchestrator" || [ $? = 1 ]
 expect_text out 'steady   passed'
 expect_text out 'quitter  failed         0  hung'
 rm hang
+
+# A child's exit counts even if a process that it didn't start has its output open, as a daemon that
+# was handed it would. Here that's this script.
+start_pair --duration 3s --restarts 0
+exec 3> "/proc/$(cat steady.pid)/fd/1" 4> "/proc/$(cat quitter.pid)/fd/1"
+touch quit
+await is_gone "$orchestrator"
+exec 3>&- 4>&-
+wait "$orchestrator" || [ $? = 1 ]
+expect_text out 'steady   passed'
+expect_text out 'quitter  failed         0  ended early'
+rm quit
 
 # However the orchestrator ends, even its children's workers end with it.
 for signal in KILL TERM; do
