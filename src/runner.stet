@@ -23,6 +23,10 @@ const shortest_wait = 10ms   // A wait that runs out before it's answered hears 
 const longest_catch_up = 1s  // Otherwise a child that never stops printing would shield a hung one.
 const kept_error_bytes = 200
 
+// By default an exit isn't reported until the child's output is closed, which is never if a process
+// outside its tree keeps it open.
+const stop_options = exec.StopOptions { read_after: 200ms }
+
 pub fn Runner.new(take burn_in: BurnIn, program: Program) -> Runner {
   Runner { burn_in: take burn_in, program, display: Display.new(), began: Clock.monotonic() }
 }
@@ -128,7 +132,10 @@ fn Runner.start_next(edit self) -> Bool {
   @log(node, :started)
   match take started {
     :started(child) => {
-      if not @children.add(node, :started(child)) { panic("a node has one child at a time") }
+      if not @children.add(node, :started(child), stop: stop_options) {
+        panic("a node has one child at a time")
+      }
+
       @await_response(node)
     }
     :not_runnable => @end_attempt(node, :not_started("it isn't a program"))
