@@ -193,6 +193,9 @@ pub fn BurnIn.start_next(edit self) -> Size? {
 // See `Node.await_response`.
 pub fn BurnIn.await_response(edit self, node: Size) {
   claim differ_only_at(old @nodes, @nodes, node)
+  claim if @nodes[node].phase is :starting(deadline) | :finishing(_, deadline) {
+    deadline == @schedule.now + @nodes[node].rules.hang_after
+  }
 
   @nodes[node].await_response(@schedule.now)
 }
@@ -210,6 +213,11 @@ pub fn BurnIn.hear(edit self, node: Size) -> Duration? {
       and @schedule.slots[node].load == :running(since + @schedule.slots[node].profile.ramp)
   } else {
     @schedule.slots == old @schedule.slots
+  }
+
+  // Every output puts off the deadline, and not just the first.
+  claim if @nodes[node].phase is :running(_, deadline) {
+    deadline == @schedule.now + @nodes[node].rules.hang_after
   }
 
   is_first = @nodes[node].phase is :starting(_)

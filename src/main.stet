@@ -7,7 +7,7 @@ import sockets
 import system
 import ./burn_in { BurnIn }
 import ./faults { Fault }
-import ./nodes { Rules }
+import ./nodes { Node, Rules }
 import ./power { Watts }
 import ./programs { Program }
 import ./rack_file { InvalidRack }
@@ -20,7 +20,9 @@ claim never uses exec.start except [Runner.start_next]
 
 // Nor is there another way to count a sign of life or an exit than those that have claims.
 claim never uses BurnIn.hear except [Runner.listen]
+claim never uses Node.hear except [BurnIn.hear]
 claim never uses BurnIn.await_response except [Runner.start_next, Runner.check_children]
+claim never uses Node.await_response except [BurnIn.await_response]
 claim never uses BurnIn.end_attempt except [Runner.listen, Runner.start_next]
 
 // Burns in a simulated rack of servers without tripping its breaker.
