@@ -32,7 +32,7 @@
   final list gives the reason.
 - If a child is still there 10 seconds after it was killed, its node fails with no restart, and its
   power stays reserved. This is the exception to rules 4 to 6: nodes that need that power end as
-  "unfinished".
+  "unfinished", and so can those in line behind them.
 - SIGINT, SIGTERM and SIGHUP kill the children, and the nodes that weren't done are listed as
   "unfinished", even one whose child was just being started. Nothing is saved, so the next run starts
   over.

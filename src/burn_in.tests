@@ -80,6 +80,15 @@ test "a child that outlives its kill keeps its power" {
   _ = rack.finish()
 }
 
+test "a node that needs a stuck child's power can hold up one that doesn't" {
+  small = Profile { ..server, surge: 150, stress: 150 }
+  var rack = rack_of([server, server, small], 900)
+  expect rack.start_next() == 0
+  rack.end_attempt(0, :never_exited)
+  expect rack.schedule.reserved() == 700 and rack.start_next() is none
+  _ = rack.finish()
+}
+
 type Small = u8 where it <= 6
 type Step = start | hear(Small) | crash(Small) | wait(Small)
 
