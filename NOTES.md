@@ -9,6 +9,20 @@
   ways, so a profile may have either one higher. Both are the node's whole draw, idle included.
 - **What is a hang?** The spec doesn't say. A child hangs if it prints nothing for `--hang-after`,
   or takes that long to exit once it's asked to.
+- **Should a child have to print at the end of its duration?** It doesn't, so one that hangs in its
+  last `--hang-after` passes if it still exits with 0 at SIGTERM. That can be up to twice as long if
+  the orchestrator is held up just then. With `--duration 10s` and the default of 30s, it's the whole
+  run. Waiting for one more output would catch it, but every node would run a little longer, and a
+  quiet program could no longer be run with a long `--hang-after`.
+- **Should a node fail because this machine can't start its child?** It does. Each child takes about 5
+  open files, so with a hard limit of 1,024, all but about 200 of the nodes that could run at once use
+  up their attempts in an instant, and are listed as failed, with the reason. They could wait for
+  another child to end instead, or be listed as "unfinished".
+- **What about a worker that can't be killed?** A node's power is released once its child's exit is
+  seen. A worker that's out of reach, as under sudo, or because the process that tracks the child's
+  tree was killed, can go on drawing power that isn't predicted. The alternative is to fail the node
+  and keep its power whenever something still has its child's output open, which would also fail a
+  healthy node whose output was handed to a daemon.
 
 ## Rules that must always hold
 1. The breaker never trips: the predicted draw, surges included, is within the limit at every instant.
@@ -28,8 +42,7 @@
 - A child's ramp and its duration both count from its first output. Until then it's taken to be surging.
 - During its ramp, a node reserves the higher of its surge and its stress draw.
 - A child that exits before it's asked to has failed, even with exit code 0.
-- A child that can't be started, as when this machine is out of open files, uses up an attempt. The
-  final list gives the reason.
+- A child that can't be started uses up an attempt. The final list gives the reason.
 - If a child is still there 10 seconds after it was killed, its node fails with no restart, and its
   power stays reserved. This is the exception to rules 4 to 6: nodes that need that power end as
   "unfinished", and so can those in line behind them.
@@ -39,6 +52,10 @@
 - Holding the orchestrator up, as with Ctrl-Z, Ctrl-S or a log that nobody reads, doesn't suspend the
   children or make them count as hung. But if a child goes unheard for `--hang-after` or longer that
   way, none of that time counts toward its duration.
+- The time in "ended early after" runs until the exit was read, so it can include such a holdup.
+- If another process still has a child's output open, its exit is taken 200 ms late, and no node
+  starts meanwhile.
 - A hung child is killed up to a second late if other children are printing without a break.
 - A name has to be unique, and can't be empty, begin with - or +, or have control characters.
+- Other columns in the rack file are ignored, so a misspelled `faults` means that there are none.
 - If the terminal is too short for every node, the live table shows those in trouble first.

@@ -67,12 +67,16 @@ and has to exit with 0. examples/stress.sh is an outline:
 **Restarts**
 - A node keeps at least its stress draw reserved from its first start until its last exit, through
   every restart. From when a crash or a hang is noticed until the restart, no node gets a fresh start.
+  Before each admission, the event loop looks for a child that has ended unnoticed, and admits nobody
+  if it finds one. That it finds them is only tested.
 - A node is never restarted more often than allowed. It's only failed once its restarts are used up,
   or no exit was seen for its child.
 
 **Passes and hangs**
 - A node is given the result "passed" exactly if a child was recorded as running the full duration,
   and then exited with 0. The exit code is only 0 if every node passed.
+- Each output that's read adds at most `--hang-after` to the time that a child can be credited with,
+  however late it's read, and nothing else adds to it. A child that's heard in time loses none.
 - Only a child's own standard output counts as a sign of life. When a child is checked, it's killed
   exactly if its deadline has passed, and otherwise asked to exit exactly if it has run the full
   duration. That it's checked on time, by the right clock, is only tested.
@@ -103,6 +107,7 @@ for each event. If not, the program panics.
   went ahead of a restart.
 - That a signal or a suspension doesn't fail a healthy node, and that no child outlives the run.
   test/run.sh tries those with real processes, and suspends a rack of 250.
+- That an exit is taken in even if another process has the child's output open.
 - The order of the starts, and that a node starts as soon as there's room beside running children.
 - The options and their defaults, reading the rack file, the final list's totals, and the text of the
   log and the live table.
