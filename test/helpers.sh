@@ -1,0 +1,29 @@
+# What the scripts in this folder share.
+
+# Runs a command, saves what it prints in the files out and err, and checks its exit code.
+expect_exit() {
+  expected_code=$1
+  shift
+  code=0
+  "$@" > out 2> err || code=$?
+  if [ "$code" != "$expected_code" ]; then
+    echo "$*: expected exit code $expected_code, but got $code: $(cat err)"
+    exit 1
+  fi
+}
+
+expect_text() {
+  grep -qF -- "$2" "$1" || { echo "expected '$2' in $1, but got: $(cat "$1")"; exit 1; }
+}
+
+# Waits for up to 20 s until the command succeeds.
+await() {
+  tries=0
+  until "$@"; do
+    tries=$((tries + 1))
+    [ "$tries" -lt 200 ] || { echo "gave up waiting for: $*"; exit 1; }
+    sleep 0.1
+  done
+}
+
+is_gone() { ! grep -qs '^State:.[^Z]' "/proc/$1/status"; }
