@@ -43,14 +43,14 @@ fn plan(node: Text, scripts: [Script]) {
   for script in scripts { Exec.register_once(self_exe, script, [node]) }
 }
 
-fn burn_servers(servers: [Server], breaker: Watts) -> List<Node> {
-  var runner = Runner.new(BurnIn.new(servers, breaker, rules), :simulated(servers.map(_ => [])))
+fn burn_servers(servers: [Server], breaker: Watts, limits: Rules = rules) -> List<Node> {
+  var runner = Runner.new(BurnIn.new(servers, breaker, limits), :simulated(servers.map(_ => [])))
   runner.run()
   runner.finish()
 }
 
-fn burn(names: [Text], breaker: Watts) -> List<Node> {
-  burn_servers(names.map(name => Server { name, profile: server }), breaker)
+fn burn(names: [Text], breaker: Watts, limits: Rules = rules) -> List<Node> {
+  burn_servers(names.map(name => Server { name, profile: server }), breaker, limits)
 }
 
 fn starts() -> Text { Exec.calls.map(words => words[words.size - 1]).join(" ") }
@@ -100,6 +100,16 @@ test "a child that only prints errors has hung, though it would exit cleanly in 
   plan("a", [Script { ..healthy(), steps }])
   [a] = burn(["a"], 500) else panic("there's one")
   expect statuses(a) == [:killed(9), :exited(0)] and a.attempts[0].ending == :hung
+}
+
+// A child can be silent for all of this duration without missing its deadline.
+const short_run = Rules { duration: 3s, restarts: 0, hang_after: 30s }
+
+test "a child that prints one line and then nothing has hung, however short the duration" {
+  plan("a", [hangs(1)])
+  [a] = burn(["a"], 500, short_run) else panic("there's one")
+  expect Exec.signals == [:kill] and a.phase == :failed
+  expect a.attempts[0].ending == :hung and a.attempts[0].ran.seconds() == 30
 }
 
 // Slows the event loop, so that it can't keep up with a child that prints every millisecond.

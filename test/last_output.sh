@@ -1,0 +1,117 @@
+#!/bin/sh
+# Tests that a real child has to print after its full duration. The cases run side by side, each in
+# its own folder. With `--stress sh`, a node's script is the file with its name.
+set -eu
+. "$(dirname "$0")/helpers.sh"
+
+# Gives the rack a node with this name, whose script is on standard input.
+add_node() {
+  [ -e rack.csv ] || echo name,idle,surge,stress,ramp > rack.csv
+  echo "$1,100,500,300,200ms" >> rack.csv
+  cat > "$1"
+}
+
+# Takes the exit code to expect, and then more options.
+burn() {
+  expected_code=$1
+  shift
+  expect_exit "$expected_code" "$PROGRAM" run rack.csv --duration 1s --stress sh "$@"
+}
+
+# Compares the final list with these lines. Real times vary, so their tenths are left out.
+expect_list() {
+  printf '%s\n' 'NODE  RESULT  RESTARTS  CHILDREN' "$@" > expected
+  sed -E 's/(after [0-9]+)\.[0-9]s/\1s/' out | diff expected -
+}
+
+one_line_then_nothing() {
+  add_node a <<'END'
+trap 'exit 0' TERM
+echo begun
+while :; do sleep 0.1; done
+END
+  burn 1 --breaker 1000 --hang-after 2s --restarts 0
+  expect_list 'a     failed         0  hung after 2s: signal 9' '0 passed, 1 failed'
+}
+
+only_errors_then_a_restart() {
+  add_node a <<'END'
+trap 'exit 0' TERM
+echo begun
+if [ "$1" = 1 ]; then while :; do echo stalled >&2; sleep 0.1; done; fi
+while :; do echo beat; sleep 0.1; done
+END
+  burn 0 --breaker 1000 --hang-after 2s --restarts 1
+  expect_list 'a     passed         1  hung after 2s: signal 9' \
+    '                        ran the full duration: exit code 0' '1 passed, 0 failed'
+}
+
+not_asked_until_it_prints() {
+  add_node a <<'END'
+trap 'exit 7' TERM
+echo one
+sleep 2
+trap 'exit 0' TERM
+echo two
+while :; do sleep 0.1; done
+END
+  burn 0 --breaker 1000 --hang-after 4s --restarts 0
+  expect_list 'a     passed         0  ran the full duration: exit code 0' '1 passed, 0 failed'
+}
+
+exits_before_it_prints() {
+  add_node a <<'END'
+trap '' TERM
+echo begun
+sleep 2
+exit 0
+END
+  burn 1 --breaker 1000 --hang-after 4s --restarts 0
+  expect_list 'a     failed         0  ended early after 2s: exit code 0' '0 passed, 1 failed'
+}
+
+keeps_its_power_until_it_prints() {
+  add_node a <<'END'
+trap 'exit 7' TERM
+mkdir busy || exit 9
+echo one
+sleep 2
+trap 'rmdir busy; exit 0' TERM
+echo two
+while :; do sleep 0.1; done
+END
+  add_node b <<'END'
+mkdir busy || exit 9
+trap 'rmdir busy; exit 0' TERM
+while :; do echo beat; sleep 0.1; done
+END
+  burn 0 --breaker 600 --hang-after 4s --restarts 0
+  expect_list 'a     passed         0  ran the full duration: exit code 0' \
+    'b     passed         0  ran the full duration: exit code 0' '2 passed, 0 failed'
+}
+
+prints_then_exits_badly() {
+  add_node a <<'END'
+trap 'exit 0' TERM
+echo one
+sleep 2
+trap 'exit 4' TERM
+echo two
+while :; do sleep 0.1; done
+END
+  burn 1 --breaker 1000 --hang-after 4s --restarts 0
+  expect_list 'a     failed         0  ran the full duration: exit code 4' '0 passed, 1 failed'
+}
+
+pids=
+for case in one_line_then_nothing only_errors_then_a_restart not_asked_until_it_prints \
+  exits_before_it_prints keeps_its_power_until_it_prints prints_then_exits_badly; do
+  mkdir "$case"
+  (cd "$case"; "$case") > "$case.log" 2>&1 &
+  pids="$pids $!"
+done
+
+failed=0
+for pid in $pids; do wait "$pid" || failed=1; done
+grep '' ./*.log || true
+exit "$failed"
