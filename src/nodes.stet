@@ -40,6 +40,12 @@ spec fn most_credit(phase: Phase) -> Duration {
   }
 }
 
+// A running child's deadline is `hang_after` from when it was last heard.
+spec fn was_heard_after_duration(node: Node) -> Bool {
+  node.phase is :running(since, deadline)
+    and deadline >= since + node.rules.duration + node.rules.hang_after
+}
+
 // What has to be done to a child.
 pub type Order = ask_to_exit | kill
 
@@ -52,6 +58,12 @@ pub type Node {
   // A node has passed exactly if one child ran the full duration and exited cleanly.
   claim (@phase is :passed) == @attempts.any(attempt => is_clean_run(attempt, @rules.duration))
   claim if @phase is :finishing(ran, _) { ran >= @rules.duration }
+  // A child is only asked to exit once it has been heard from after its full duration.
+  claim every method {
+    if @phase is :finishing(_, _) and old @phase is not :finishing(_, _) {
+      was_heard_after_duration(old self)
+    }
+  }
   // Burn-in time is earned by signs of life, and by no more than `hang_after` for each, however
   // late it's read.
   claim every method except [hear] { most_credit(@phase) <= max(most_credit(old @phase), 0s) }

@@ -199,6 +199,43 @@ test "a child that hangs early on is never taken to have finished, wherever a pa
   }
 }
 
+// The time between two outputs, in steps of 400 ms, so that none falls just as `short_run` ends.
+type Gap = u8 where 1 <= it <= 9
+type Gaps = List<Gap> where it.size <= 4
+
+// Prints at once and after each gap, and then hangs. Any signal ends it.
+fn prints_after(gaps: Gaps) -> Script {
+  var steps: List<ScriptStep> = [:stdout("alive\n")]
+  for gap in gaps { steps.extend([:sleep(400ms * gap), :stdout("alive\n")]) }
+  Script { steps: steps + [:sleep(1000h)] }
+}
+
+test "a child is asked to exit at its first output after the duration, or else has hung" (
+  gaps: Gaps,
+) {
+  sim.set_max_delay(0ms)
+  plan("a", [prints_after(gaps)])
+  printed_at = List.filled_by(gaps.size + 1, count => 400ms * gaps[..count].sum(gap => Int(gap)))
+  (signal, due) = match printed_at.first_where(at => at > short_run.duration) {
+    some(at) => (unix.SignalKind.term, at)
+    none => (unix.SignalKind.kill, printed_at[gaps.size] + short_run.hang_after)
+  }
+
+  began = Clock.monotonic()
+  _ = burn(["a"], 500, short_run)
+  expect Exec.signals == [signal] and due <= Clock.monotonic() - began < due + 100ms
+}
+
+test "output from before the end of the duration never counts, wherever a pause falls" {
+  sim.set_max_delay(0ms)
+  cases: List<Gaps> = [[], [1], [7], [2, 5], [1, 1, 5]]
+  plan("a", [prints_after(each(cases))])
+  with Clock = PausingClock { reads_before: each(0..20), pause: each(1s, 4s, 1m) } {
+    [a] = burn(["a"], 500, short_run) else panic("there's one")
+    expect Exec.signals == [:kill] and a.attempts[0].ending == :hung
+  }
+}
+
 // On 600 W, b fits once a's surge is over, and a then can't restart until b has finished.
 const uneven_pair: List<Server> = [
   Server { name: "a", profile: server },
