@@ -9,11 +9,6 @@
   ways, so a profile may have either one higher. Both are the node's whole draw, idle included.
 - **What is a hang?** The spec doesn't say. A child hangs if it prints nothing for `--hang-after`,
   or takes that long to exit once it's asked to.
-- **Should a child have to print at the end of its duration?** It doesn't, so one that hangs in its
-  last `--hang-after` passes if it still exits with 0 at SIGTERM. That can be up to twice as long if
-  the orchestrator is held up just then. With `--duration 10s` and the default of 30s, it's the whole
-  run. Waiting for one more output would catch it, but every node would run a little longer, and a
-  quiet program could no longer be run with a long `--hang-after`.
 - **Should a node fail because this machine can't start its child?** It does. Each child takes about 5
   open files, so with a hard limit of 1,024, all but about 200 of the nodes that could run at once use
   up their attempts in an instant, and are listed as failed, with the reason. They could wait for
@@ -28,7 +23,7 @@
 1. The breaker never trips: the predicted draw, surges included, is within the limit at every instant.
 2. A node that fails doesn't lose its power to another. It stays reserved from the failure until the
    replacement's exit is seen, and no fresh start goes ahead of the restart.
-3. A node only passes if one stress child ran the full duration and exited cleanly.
+3. A node only passes if one stress child showed life after the full duration, and then exited cleanly.
 4. A node gets all of its allowed restarts and no more, and is then reported failed with every exit
    status.
 5. No node waits for nothing: a rack that's accepted runs until every node has passed or failed.
@@ -41,7 +36,8 @@
   order. One that has to wait for another node to finish lets those behind it go first.
 - A child's ramp and its duration both count from its first output. Until then it's taken to be surging.
 - During its ramp, a node reserves the higher of its surge and its stress draw.
-- A child that exits before it's asked to has failed, even with exit code 0.
+- A child that exits before it's asked to has failed, even with exit code 0. Until it's asked, it keeps
+  its power and can hang like any other, though its duration is over.
 - A child that can't be started uses up an attempt. The final list gives the reason.
 - If a child is still there 10 seconds after it was killed, its node fails with no restart, and its
   power stays reserved. This is the exception to rules 4 to 6: nodes that need that power end as

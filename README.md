@@ -50,10 +50,18 @@ It's CSV, with a header and a row for each node.
 
 ## Your own stress program
 It's run as `PROGRAM NODE ATTEMPT`, and `faults` is then ignored. It has to print to standard output
-when it begins, and keep printing while it's healthy. Once the duration has passed it gets SIGTERM,
-and has to exit with 0. examples/stress.sh is an outline:
+when it begins, and then at least every `--hang-after`, to the end. At its first output after the
+full duration it gets SIGTERM, and has to exit with 0. examples/stress.sh is an outline:
 
     tmp/main run examples/rack.csv --breaker 3900 --duration 10s --stress examples/stress.sh
+
+Output doesn't say when it was printed. So when the orchestrator sees that a child's duration is over,
+anything that's waiting in the child's pipe is taken to be old, and only later output counts. That
+rule has two limits:
+- The orchestrator sees it a few milliseconds late, or after Ctrl-Z, when it's resumed. A child that
+  printed in between has to print once more, or it's killed as hung.
+- Only one read, of up to 64 KB, is taken to be old. That's all that a pipe normally holds, but older
+  output can count if the pipe is bigger, or if the output was held in a buffer on its way there.
 
 ## What's proved
 **The breaker**
@@ -78,8 +86,11 @@ and has to exit with 0. examples/stress.sh is an outline:
 - Each output that's read adds at most `--hang-after` to the time that a child can be credited with,
   however late it's read, and nothing else adds to it. A child that's heard in time loses none.
 - Only a child's own standard output counts as a sign of life. When a child is checked, it's killed
-  exactly if its deadline has passed, and otherwise asked to exit exactly if it has run the full
-  duration. That it's checked on time, by the right clock, is only tested.
+  exactly if its deadline has passed. That it's checked on time, by the right clock, is only tested.
+- A child is only asked to exit once it's been heard from after its full duration. That output only
+  counts if, since the duration was seen to be over, its pipe was found empty or was read once before.
+  The first output that counts is enough, if it's heard in time. That this leaves out all that was
+  printed earlier is only tested, with pauses and with real processes.
 
 **Exit statuses**
 - Each exit that the event loop takes in is recorded for its own node, with the code or signal that

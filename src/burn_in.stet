@@ -18,7 +18,7 @@ spec fn is_accounted_for(phase: Phase, load: Load) -> Bool {
   match phase {
     :waiting | :passed | :failed => load is :idle
     :starting(_) => load is :starting
-    :running(_, _) | :finishing(_, _) => load is :running(_)
+    :running(_, _, _) | :finishing(_, _) => load is :running(_)
     :killing(_) | :stuck => load is :starting | :running(_)
     :restarting => load is :kept
   }
@@ -208,7 +208,7 @@ pub fn BurnIn.hear(edit self, node: Size) -> Duration? {
 
   // A child's burn-in and its surge are both timed from its first output.
   claim if (old @nodes)[node].phase is :starting(_) {
-    @nodes[node].phase is :running(since, _)
+    @nodes[node].phase is :running(since, _, _)
       and since == @schedule.now
       and @schedule.slots[node].load == :running(since + @schedule.slots[node].profile.ramp)
   } else {
@@ -216,7 +216,7 @@ pub fn BurnIn.hear(edit self, node: Size) -> Duration? {
   }
 
   // Every output puts off the deadline, and not just the first.
-  claim if @nodes[node].phase is :running(_, deadline) {
+  claim if @nodes[node].phase is :running(_, deadline, _) {
     deadline == @schedule.now + @nodes[node].rules.hang_after
   }
 
@@ -226,6 +226,16 @@ pub fn BurnIn.hear(edit self, node: Size) -> Duration? {
   some(reservation) = @reservations[node] else panic("a node with a child has a reservation")
   @schedule.time_surge(reservation)
   @schedule.slots[node].surge_end()
+}
+
+// See `Node.end_duration`.
+pub fn BurnIn.end_duration(edit self, node: Size, is_pipe_empty: Bool) {
+  require node < @nodes.size
+  claim differ_only_at(old @nodes, @nodes, node) and @schedule.slots == old @schedule.slots
+  claim @nodes[node].phase is :running(_, _, stage)
+    and stage == if is_pipe_empty { :awaiting_output } else { :clearing_pipe }
+
+  @nodes[node].end_duration(@schedule.now, is_pipe_empty)
 }
 
 // See `Node.check`.

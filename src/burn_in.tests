@@ -111,6 +111,8 @@ fn BurnIn.run_out(edit self) {
     for node in 0..@nodes.size { _ = @hear(node) }
     @advance(max(@schedule.now, @next_deadline() else return))
     for node in 0..@nodes.size {
+      if @nodes[node].is_time_up(@schedule.now) { @end_duration(node, is_pipe_empty: true) }
+      _ = @hear(node)
       if @check(node, @schedule.now) is not none { @end_attempt(node, :exited(0)) }
     }
   }

@@ -46,7 +46,8 @@ test "a node that's done shows how it ended, and only a stuck one still has powe
   }
 
   rack.advance(40s)
-  expect rack.check(0, 40s) == :ask_to_exit
+  rack.end_duration(0, is_pipe_empty: true)
+  expect rack.hear(0) is none and rack.check(0, 40s) == :ask_to_exit
   rack.end_attempt(0, :exited(0))
   rack.end_attempt(1, :exited(1))
   rack.end_attempt(2, :never_exited)

@@ -21,6 +21,8 @@ claim never uses exec.start except [Runner.start_next]
 // Nor is there another way to count a sign of life or an exit than those that have claims.
 claim never uses BurnIn.hear except [Runner.listen]
 claim never uses Node.hear except [BurnIn.hear]
+claim never uses BurnIn.end_duration except [Runner.end_durations]
+claim never uses Node.end_duration except [BurnIn.end_duration]
 claim never uses BurnIn.await_response except [Runner.start_next, Runner.check_children]
 claim never uses Node.await_response except [BurnIn.await_response]
 claim never uses BurnIn.end_attempt except [Runner.listen, Runner.start_next]

@@ -8,7 +8,7 @@ pub data Rules { duration: Duration, restarts: Size, hang_after: Duration }
 pub type Phase =
   | waiting
   | starting(deadline: Duration)  // The child hasn't printed anything yet.
-  | running(since: Duration, deadline: Duration)
+  | running(since: Duration, deadline: Duration, stage: Stage)
   | finishing(ran: Duration, deadline: Duration)  // It has been asked to exit.
   | killing(ran: Duration)
   | restarting
@@ -16,9 +16,26 @@ pub type Phase =
   | failed
   | stuck  // The child outlived its kill, so the node can't be restarted.
 
+// How near a running child is to showing life after its full duration. Output doesn't say when it
+// was printed, so whatever is in the child's pipe when the duration is seen to be over doesn't
+// count.
+pub type Stage =
+  | under_way
+  | clearing_pipe  // The duration is over, but the next read may be of older output.
+  | awaiting_output
+  | outlasted
+
+// One read takes all that a pipe holds. Waiting to find it empty could take forever, if the child
+// prints without a break.
+table Stage.after_read(self) -> Stage {
+  :under_way                     => :under_way
+  :clearing_pipe                 => :awaiting_output
+  :awaiting_output or :outlasted => :outlasted
+}
+
 pub table Phase.has_child(self) -> Bool {
-  :starting(_) or :running(_, _) or :finishing(_, _) or :killing(_) => true
-  :waiting or :restarting or :passed or :failed or :stuck           => false
+  :starting(_) or :running(_, _, _) or :finishing(_, _) or :killing(_) => true
+  :waiting or :restarting or :passed or :failed or :stuck              => false
 }
 
 pub type Status = exited(Int) | killed(Int) | not_started(Text) | never_exited
@@ -34,16 +51,15 @@ pub spec fn is_clean_run(attempt: Attempt, duration: Duration) -> Bool {
 // The most burn-in that a child can be credited with, unless it prints again.
 spec fn most_credit(phase: Phase) -> Duration {
   match phase {
-    :running(since, deadline) => deadline - since
+    :running(since, deadline, _) => deadline - since
     :finishing(ran, _) => ran
     else => 0s
   }
 }
 
 // A running child's deadline is `hang_after` from when it was last heard.
-spec fn was_heard_after_duration(node: Node) -> Bool {
-  node.phase is :running(since, deadline)
-    and deadline >= since + node.rules.duration + node.rules.hang_after
+spec fn was_heard_after_duration(phase: Phase, rules: Rules) -> Bool {
+  phase is :running(since, deadline, _) and deadline >= since + rules.duration + rules.hang_after
 }
 
 // What has to be done to a child.
@@ -61,8 +77,13 @@ pub type Node {
   // A child is only asked to exit once it has been heard from after its full duration.
   claim every method {
     if @phase is :finishing(_, _) and old @phase is not :finishing(_, _) {
-      was_heard_after_duration(old self)
+      was_heard_after_duration(old @phase, @rules)
     }
+  }
+  claim if @phase is :running(_, _, :outlasted) { was_heard_after_duration(@phase, @rules) }
+  // Nothing else moves a running child on to its next stage.
+  claim every method except [hear, end_duration] {
+    if @phase is :running(_, _, _) { @phase == old @phase }
   }
   // Burn-in time is earned by signs of life, and by no more than `hang_after` for each, however
   // late it's read.
@@ -139,65 +160,96 @@ pub fn Node.await_response(edit self, now: Duration) {
 // The child has printed something.
 pub fn Node.hear(edit self, now: Duration) {
   // Each child's burn-in starts over, from when it's first heard.
-  claim if old @phase is :starting(_) { @phase is :running(since, _) and since == now }
+  claim if old @phase is :starting(_) { @phase is :running(since, _, _) and since == now }
 
   // A child that's heard in time loses none of its burn-in.
-  claim if old @phase is :running(began, deadline) and now < deadline {
-    @phase is :running(since, _) and since == began
+  claim if old @phase is :running(began, deadline, _) and now < deadline {
+    @phase is :running(since, _, _) and since == began
   }
 
   // Output puts off the deadline of a child that's at work, and does nothing for any other.
-  claim if old @phase is :starting(_) | :running(_, _) {
-    @phase is :running(_, deadline) and deadline == now + @rules.hang_after
+  claim if old @phase is :starting(_) | :running(_, _, _) {
+    @phase is :running(_, deadline, _) and deadline == now + @rules.hang_after
   } else {
     @phase == old @phase
   }
 
-  match @phase {
-    :starting(_) => @phase = :running(now, now + @rules.hang_after)
-    :running(since, deadline) if now < deadline => @phase = :running(since, now + @rules.hang_after)
+  // Output only shows life after the duration if the pipe has been cleared since that ended.
+  claim if @phase is :running(_, _, stage) and stage is not :under_way {
+    old @phase is :running(_, _, :awaiting_output | :outlasted)
+      or (old @phase is :running(_, _, :clearing_pipe) and stage is :awaiting_output)
+  }
 
-    // This program was held up, so the output may be old, and the child may have hung or filled its
-    // pipe since. Its burn-in carries on from where it was last heard.
-    :running(since, deadline) => {
-      ran = deadline - since - @rules.hang_after
-      @phase = :running(now - ran, now + @rules.hang_after)
+  // The first such output is enough, if it's heard in time.
+  claim if old @phase is :running(since, deadline, :awaiting_output | :outlasted) {
+    if now < deadline and now - since >= @rules.duration { @phase is :running(_, _, :outlasted) }
+  }
+
+  match @phase {
+    :starting(_) => @phase = :running(now, now + @rules.hang_after, :under_way)
+    :running(began, deadline, stage) => {
+      // Past the deadline, this program was held up, so the output may be old, and the child may
+      // have hung or filled its pipe since. Its burn-in carries on from where it was last heard.
+      since = if now < deadline { began } else { now - (deadline - began - @rules.hang_after) }
+      next: Stage = if now - since < @rules.duration { :under_way } else { stage.after_read() }
+      @phase = :running(since, now + @rules.hang_after, next)
     }
     else => {}  // Printing doesn't excuse a child from exiting.
   }
 }
 
-// When `check` will have an order, unless the child is heard from first.
+// The child's duration is over, and `end_duration` hasn't been told yet.
+pub fn Node.is_time_up(self, now: Duration) -> Bool {
+  @phase is :running(since, _, :under_way) and now - since >= @rules.duration
+}
+
+// The child goes on running until it prints again. Its pipe has to be looked at after `now`.
+pub fn Node.end_duration(edit self, now: Duration, is_pipe_empty: Bool) {
+  require @is_time_up(now)
+  claim old @phase is :running(since, deadline, _)
+    and now - since >= @rules.duration
+    and @phase
+      == :running(since, deadline, if is_pipe_empty { :awaiting_output } else { :clearing_pipe })
+
+  :running(since, deadline, _) = @phase else panic("its child is running")
+  @phase = :running(since, deadline, if is_pipe_empty { :awaiting_output } else { :clearing_pipe })
+}
+
+// When the child's time is up or `check` will have an order, unless it's heard from first.
 pub fn Node.next_check(self) -> Duration? {
   claim every at: Duration {
-    if has_missed_deadline(self, at) or has_run_its_time(self, at) {
+    if has_missed_deadline(self, at) or has_run_its_time(self, at) or @is_time_up(at) {
       result is some(due) and due <= at
     }
   }
 
   match @phase {
     :starting(deadline) | :finishing(_, deadline) => deadline
-    :running(since, deadline) => min(since + @rules.duration, deadline)
+    :running(_, deadline, :clearing_pipe | :awaiting_output) => deadline
+    :running(since, deadline, :under_way | :outlasted) => min(since + @rules.duration, deadline)
     :waiting | :killing(_) | :restarting | :passed | :failed | :stuck => none
   }
 }
 
 pub spec fn has_missed_deadline(node: Node, at: Duration) -> Bool {
   match node.phase {
-    :starting(deadline) | :running(_, deadline) | :finishing(_, deadline) => deadline <= at
+    :starting(deadline) | :running(_, deadline, _) | :finishing(_, deadline) => deadline <= at
     else => false
   }
 }
 
 pub spec fn has_run_its_time(node: Node, at: Duration) -> Bool {
-  node.phase is :running(since, deadline) and at < deadline and at - since >= node.rules.duration
+  node.phase is :running(since, deadline, :outlasted)
+    and at < deadline
+    and at - since >= node.rules.duration
 }
 
 // Whether `check` would take the child to be hung.
 pub fn Node.is_overdue(self, at: Duration) -> Bool {
   claim result == has_missed_deadline(self, at)
 
-  @phase is :starting(deadline) | :running(_, deadline) | :finishing(_, deadline) and at >= deadline
+  @phase is :starting(deadline) | :running(_, deadline, _) | :finishing(_, deadline)
+    and at >= deadline
 }
 
 // Judges a child that was still alive at `alive_at`, and whose output up to then has been heard.
@@ -213,8 +265,8 @@ pub fn Node.check(edit self, alive_at: Duration, now: Duration) -> Order? {
   match @phase {
     :starting(deadline) if alive_at >= deadline => @phase = :killing(0s)
     :finishing(ran, deadline) if alive_at >= deadline => @phase = :killing(ran)
-    :running(since, deadline) if alive_at >= deadline => @phase = :killing(alive_at - since)
-    :running(since, _) if alive_at - since >= @rules.duration => {
+    :running(since, deadline, _) if alive_at >= deadline => @phase = :killing(alive_at - since)
+    :running(since, _, :outlasted) if alive_at - since >= @rules.duration => {
       @phase = :finishing(alive_at - since, now + @rules.hang_after)
       return :ask_to_exit
     }
@@ -241,7 +293,7 @@ pub fn Node.end_attempt(edit self, status: Status, now: Duration) {
 
   attempt = match @phase {
     :starting(_) => Attempt { ending: :early, ran: 0s, status }
-    :running(since, _) => Attempt { ending: :early, ran: now - since, status }
+    :running(since, _, _) => Attempt { ending: :early, ran: now - since, status }
     :finishing(ran, _) => Attempt { ending: :full_duration, ran, status }
     :killing(ran) => Attempt { ending: :hung, ran, status }
     else => panic("the node has a child")

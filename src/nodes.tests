@@ -9,13 +9,47 @@ fn running_node() -> Node {
   node
 }
 
-test "the duration counts from the child's first output" {
+// The same, after its duration ended at 21s, and it printed again just then.
+fn outlasting_node() -> Node {
   var node = running_node()
-  expect node.next_check() == 21s
+  node.end_duration(21s, is_pipe_empty: true)
+  node.hear(21s)
+  node
+}
+
+test "the duration counts from the child's first output" {
+  expect running_node().next_check() == 21s
+  expect not running_node().is_time_up(21s - 1us) and running_node().is_time_up(21s)
+
+  var node = outlasting_node()
   expect node.check(21s - 1us, 21s) is none
   expect node.check(21s, 21s) == :ask_to_exit
   node.end_attempt(:exited(0), 22s)
   expect node.phase == :passed and node.restarts() == 0
+}
+
+test "the end of the duration doesn't put off a silent child's deadline" {
+  var node = running_node()
+  node.end_duration(21s, is_pipe_empty: each(true, false))
+  expect node.next_check() == 25s and node.check(25s - 1us, 25s) is none
+  expect node.check(25s, 25s) == :kill
+}
+
+test "what was in the pipe at the end of the duration doesn't count, and the next output does" {
+  var node = running_node()
+  node.end_duration(21s, is_pipe_empty: false)
+  node.hear(22s)
+  expect node.check(22s, 22s) is none
+  node.hear(23s)
+  expect node.check(23s, 23s) == :ask_to_exit
+}
+
+test "a child that exits after its duration, but before it's asked to, has ended early" {
+  var node = running_node()
+  node.end_duration(21s, is_pipe_empty: true)
+  if each(true, false) { node.hear(22s) }
+  node.end_attempt(:exited(0), 22s)
+  expect node.phase == :restarting and node.attempts[0].ending == :early
 }
 
 test "a clean exit is a failure if nobody asked for it, even if it's seen late" {
@@ -25,7 +59,7 @@ test "a clean exit is a failure if nobody asked for it, even if it's seen late" 
 }
 
 test "a bad exit after the full duration is a failure" {
-  var node = running_node()
+  var node = outlasting_node()
   expect node.check(21s, 21s) == :ask_to_exit
   node.end_attempt(each(:exited(1), :killed(15)), 22s)
   expect node.phase == :restarting
@@ -49,6 +83,7 @@ test "a silent child has hung, even if its time is up and it then exits cleanly"
 
 test "output that's only read after a long pause doesn't vouch for the pause" {
   var node = running_node()
+  if each(true, false) { node.end_duration(21s, is_pipe_empty: true) }
   node.hear(1h)
   expect node.check(1h, 1h) is none
 
@@ -57,7 +92,7 @@ test "output that's only read after a long pause doesn't vouch for the pause" {
 }
 
 test "a child that goes on printing instead of exiting has hung" {
-  var node = running_node()
+  var node = outlasting_node()
   expect node.check(21s, 22s) == :ask_to_exit
   node.hear(36s)
   expect node.check(36s, 36s) is none
@@ -65,7 +100,7 @@ test "a child that goes on printing instead of exiting has hung" {
 }
 
 test "a child's time to exit counts from when it was really asked" {
-  var node = running_node()
+  var node = outlasting_node()
   expect node.check(21s, 21s) == :ask_to_exit
   node.await_response(1m)
   expect node.check(75s - 1us, 75s) is none

@@ -183,7 +183,38 @@ fn Runner.listen(edit self, limit: Duration) -> Bool {
     }
   }
 
+  @end_durations()
   has_news
+}
+
+// Notes whose duration is over. All the output that has been read has to be heard first.
+fn Runner.end_durations(edit self) {
+  // A pipe is only called empty if that node's own was just seen to be.
+  claim before BurnIn.end_duration(_, node, is_pipe_empty) {
+    last Runner.is_pipe_empty(_, node) returned seen and seen == is_pipe_empty
+  }
+
+  for node in 0..@burn_in.nodes.size {
+    if @burn_in.nodes[node].is_time_up(@burn_in.schedule.now) {
+      @burn_in.end_duration(node, @is_pipe_empty(node))
+    }
+  }
+}
+
+// Whether the node's child is known to have no standard output waiting to be read.
+fn Runner.is_pipe_empty(self, node: Size) -> Bool {
+  claim if result {
+    last Children<Size>.child(_, key) returned some(child)
+      and key == node
+      and last Exec.stream(owner, stream) returned some(pipe)
+      and owner == child
+      and stream is :output
+      and last Net.peek(peeked) returned :quiet
+      and peeked == pipe
+  }
+
+  child = @children.child(node) else return false
+  Exec.stream(child, :output) is some(pipe) and Net.peek(pipe) is :quiet
 }
 
 // `stop_result` is how a child ended after it was told to stop. That can be an ordinary exit, if it

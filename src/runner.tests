@@ -17,10 +17,13 @@ fn heartbeats(seconds: Int) -> List<ScriptStep> {
   steps
 }
 
-// A script can't handle SIGTERM, so this one ignores it, and exits by itself a second later.
-fn healthy(code: Int = 0) -> Script {
-  Script { steps: heartbeats(11), ignores_signals: true, code }
+// Runs for 11 seconds, and prints half a second after its duration.
+fn full_run() -> List<ScriptStep> {
+  heartbeats(10) + [:sleep(500ms), :stdout("alive\n"), :sleep(500ms)]
 }
+
+// A script can't handle SIGTERM, so this one ignores it, and exits by itself soon after.
+fn healthy(code: Int = 0) -> Script { Script { steps: full_run(), ignores_signals: true, code } }
 
 fn exits(seconds: Int, code: Int) -> Script { Script { steps: heartbeats(seconds), code } }
 
@@ -74,7 +77,7 @@ test "a node that crashes and then hangs passes on its last restart, ahead of a 
 }
 
 test "a node that uses up its restarts fails, with every status" {
-  plan("a", [exits(9, 0), healthy(code: 7), exits(11, 0)])
+  plan("a", [exits(9, 0), healthy(code: 7), Script { steps: full_run() }])
   [a, b] = burn(["a", "b"], 5000) else panic("there are two")
   expect a.phase == :failed and statuses(a) == [:exited(0), :exited(7), :killed(15)]
   expect b.phase == :passed
@@ -124,11 +127,26 @@ SlowClock is Clock {
   forward now, monotonic_micros
 }
 
+// Prints every millisecond for 6 seconds.
+fn chatters() -> Script {
+  var steps = List<ScriptStep>()
+  for _ in 0..6000 { steps.extend([:stdout("alive\n"), :sleep(1ms)]) }
+  Script { steps }
+}
+
+test "a child is asked to exit even if its pipe is never empty, and so is its quiet neighbor" {
+  plan("a", [prints_after([8])])
+  plan("b", [chatters()])
+  with Clock = SlowClock {} {
+    _ = tasks.limit_waits(3500ms, () => burn(["a", "b"], 5000, short_run))
+  }
+
+  expect Exec.signals == [:term, :term]
+}
+
 test "a hung child is killed even if another never stops printing" {
-  var chatter = List<ScriptStep>()
-  for _ in 0..6000 { chatter.extend([:stdout("alive\n"), :sleep(1ms)]) }
   plan("a", [hangs(1)])
-  plan("b", [Script { steps: chatter }])
+  plan("b", [chatters()])
   with Clock = SlowClock {} { _ = tasks.limit_waits(4500ms, () => burn(["a", "b"], 5000)) }
   expect starts() == "a b a"
 }
@@ -186,7 +204,7 @@ test "a pause while the children are being started doesn't make one look hung" {
   Exec.register(self_exe, Script { ..healthy(), steps: [ScriptStep.sleep(1s)] + heartbeats(60) })
   with Clock = PausingClock { reads_before: each(0..20), pause: 4s } {
     nodes = tasks.limit_waits(9s, () => burn(["a", "b"], 5000))
-    expect nodes.all(node => node.phase is :running(_, _) and node.attempts == [])
+    expect nodes.all(node => node.phase is :running(_, _, _) and node.attempts == [])
   }
 }
 
@@ -233,6 +251,14 @@ test "output from before the end of the duration never counts, wherever a pause 
   with Clock = PausingClock { reads_before: each(0..20), pause: each(1s, 4s, 1m) } {
     [a] = burn(["a"], 500, short_run) else panic("there's one")
     expect Exec.signals == [:kill] and a.attempts[0].ending == :hung
+  }
+}
+
+test "a child that keeps printing is asked to exit, wherever a pause falls" {
+  plan("a", [exits(100, 0)])
+  with Clock = PausingClock { reads_before: each(0..20), pause: each(1s, 4s, 1m) } {
+    [a] = burn(["a"], 500, short_run) else panic("there's one")
+    expect Exec.signals == [:term] and a.attempts[0].ending == :full_duration
   }
 }
 

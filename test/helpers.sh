@@ -27,3 +27,6 @@ await() {
 }
 
 is_gone() { ! grep -qs '^State:.[^Z]' "/proc/$1/status"; }
+
+# Whether the log in the file err shows that this many children have printed something.
+have_begun() { [ "$(grep -c '^info: surge' err)" -ge "$1" ]; }

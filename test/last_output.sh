@@ -103,9 +103,50 @@ END
   expect_list 'a     failed         0  ran the full duration: exit code 4' '0 passed, 1 failed'
 }
 
+prints_without_a_break() {
+  add_node a <<'END'
+trap 'exit 0' TERM
+yes &
+wait
+END
+  burn 0 --breaker 1000 --restarts 0
+  expect_list 'a     passed         0  ran the full duration: exit code 0' '1 passed, 0 failed'
+}
+
+# Each child prints nearly a pipeful and hangs, while the orchestrator is suspended and before the
+# duration is over. There are more of them than one wait can read.
+last_words_are_read_late() {
+  mkfifo go
+  for n in $(seq 200); do
+    add_node "n$n" <<'END'
+trap 'exit 0' TERM
+exec 3<> go
+echo begun
+read -r _ <&3
+printf '%60000s\n' 'last words'
+sleep 60 &
+wait
+END
+  done
+
+  : > err
+  "$PROGRAM" run rack.csv --breaker 100000 --duration 8s --hang-after 15s --restarts 0 --stress sh \
+    > out 2> err &
+  orchestrator=$!
+  await have_begun 200
+  kill -STOP "$orchestrator"
+  yes '' | head -n 200 > go
+  sleep 8
+  kill -CONT "$orchestrator"
+  wait "$orchestrator" || [ $? = 1 ]
+  expect_text out '0 passed, 200 failed'
+  [ "$(grep -c 'hung after' out)" = 200 ]
+}
+
 pids=
 for case in one_line_then_nothing only_errors_then_a_restart not_asked_until_it_prints \
-  exits_before_it_prints keeps_its_power_until_it_prints prints_then_exits_badly; do
+  exits_before_it_prints keeps_its_power_until_it_prints prints_then_exits_badly \
+  prints_without_a_break last_words_are_read_late; do
   mkdir "$case"
   (cd "$case"; "$case") > "$case.log" 2>&1 &
   pids="$pids $!"

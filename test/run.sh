@@ -97,12 +97,11 @@ expect_text out '250 passed, 0 failed'
 [ "$(grep -c '^info: restart' err)" = 25 ]
 
 # After a suspension, more children have output waiting than one wait can read. None of them is hung.
-have_all_begun() { [ "$(grep -c '^info: surge' err)" -ge 250 ]; }
 cut -d, -f1-5 large.csv > healthy.csv
 : > err
 "$PROGRAM" run healthy.csv --breaker 200000 --duration 4s --hang-after 3s --restarts 0 > out 2> err &
 orchestrator=$!
-await have_all_begun
+await have_begun 250
 kill -STOP "$orchestrator"
 sleep 4
 kill -CONT "$orchestrator"
