@@ -151,14 +151,21 @@ test "a hung child is killed even if another never stops printing" {
   expect starts() == "a b a"
 }
 
-test "a child that can't be started uses up an attempt" {
-  plan("a", [Script { runnable: false }])
-  expect statuses(burn(["a"], 500)[0]) == [:not_started("it isn't a program"), :exited(0)]
+test "if a start fails with no child running, the run ends, and no attempt is used" {
+  Exec.spawn.answer_next(each(:not_runnable, :failed(:missing)))
+  nodes = burn(["a", "b"], 5000)
+  expect Exec.spawn.calls.size == 1
+  expect nodes.all(node => node.phase is :waiting and node.attempts == [])
 }
 
-test "a start that the system refuses uses up an attempt, and the reason is kept" {
-  Exec.spawn.answer_next(:failed(:missing))
-  expect statuses(burn(["a"], 500)[0]) == [:not_started("no such file or folder"), :exited(0)]
+test "a restart that can't be started waits for another child to end, and still goes first" {
+  // c would fit once b's surge is over, but it has to wait with a until b has finished.
+  plan("a", [exits(2, 3), Script { runnable: false }])
+  began = Clock.monotonic()
+  [a, b, c] = burn(["a", "b", "c"], 1100) else panic("there are three")
+  expect starts() == "a b a a c" and (Clock.monotonic() - began).seconds() == 11 + 11
+  expect [a, b, c].all(node => node.phase is :passed)
+  expect statuses(a) == [:exited(3), :exited(0)] and a.restarts() == 1
 }
 
 test "a child that outlives its kill keeps its power from the other nodes" {

@@ -1,0 +1,35 @@
+#!/bin/sh
+# Tests that no node is failed because this machine can't start its child.
+set -eu
+. "$(dirname "$0")/helpers.sh"
+
+write_rack() {
+  echo name,idle,surge,stress,ramp > rack.csv
+  seq -f 'n%g,10,30,20,100ms' "$1" >> rack.csv
+}
+
+# Runs the rack under a hard limit on open files.
+burn_with_files() (
+  ulimit -n "$1"
+  exec "$PROGRAM" run rack.csv --breaker 100000 --duration "$2"
+)
+
+# Only about half of these children can be running at once.
+write_rack 400
+expect_exit 0 burn_with_files 1024 3s
+expect_text err 'too many files are open'
+expect_text out '400 passed, 0 failed'
+[ "$(grep -c ' passed  *0  ran the full duration: exit code 0$' out)" = 400 ]
+[ "$(wc -l < out)" = 402 ]
+
+write_rack 2
+echo '#!/no/such/interpreter' > burn
+chmod +x burn
+expect_exit 1 "$PROGRAM" run rack.csv --breaker 100 --duration 3s --stress ./burn
+expect_text err 'no such file or folder'
+diff - out <<END
+NODE  RESULT      RESTARTS  CHILDREN
+n1    unfinished         0
+n2    unfinished         0
+0 passed, 0 failed, 2 unfinished
+END
