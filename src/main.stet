@@ -25,7 +25,10 @@ claim never uses BurnIn.end_duration except [Runner.end_durations]
 claim never uses Node.end_duration except [BurnIn.end_duration]
 claim never uses BurnIn.await_response except [Runner.start_next, Runner.check_children]
 claim never uses Node.await_response except [BurnIn.await_response]
-claim never uses BurnIn.end_attempt except [Runner.listen, Runner.start_next]
+
+// A node is only failed for what its own children did: nothing but a child's end uses up an attempt.
+claim never uses BurnIn.end_attempt except [Runner.listen]
+claim never uses Node.end_attempt except [BurnIn.end_attempt]
 
 // Burns in a simulated rack of servers without tripping its breaker.
 type Action =

@@ -168,6 +168,39 @@ test "a restart that can't be started waits for another child to end, and still 
   expect statuses(a) == [:exited(3), :exited(0)] and a.restarts() == 1
 }
 
+type Start = refused | crashes
+type Starts = List<Start> where it.size <= 4
+
+test "whichever starts are refused, a node is judged by its own children alone" (
+  plans: [Starts; 3],
+  is_tight: Bool,
+) {
+  names: List<Text> = ["a", "b", "c"]
+  for at, name in names {
+    plan(name, plans[at].map(start => if start is :refused {
+      Script { runnable: false }
+    } else {
+      exits(2, 1)
+    }))
+  }
+
+  nodes = burn(names, if is_tight { 900 } else { 5000 })
+  var was_last_refused = false
+  for at, node in nodes {
+    // Once its plan is used up, a node's next child is healthy.
+    tries = Exec.calls.count(words => words.last() == node.name)
+    crashes = plans[at].first_items(tries).count(start => start is :crashes)
+    var expected = List.filled(crashes, Status.exited(1))
+    if tries > plans[at].size { expected.push(:exited(0)) }
+    expect statuses(node) == expected and node.restarts() == max(expected.size - 1, 0)
+    expect (node.phase is :failed) == (crashes > rules.restarts)
+    if starts().ends_with(node.name) { was_last_refused = plans[at].get(tries - 1) == :refused }
+  }
+
+  // The run only ends early at a start that's refused.
+  expect was_last_refused or nodes.all(node => node.phase is :passed | :failed)
+}
+
 test "a child that outlives its kill keeps its power from the other nodes" {
   plan("a", [hangs(1)])
   Exec.signal.answer_next(:done)  // The kill has no effect.
