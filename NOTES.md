@@ -9,10 +9,6 @@
   ways, so a profile may have either one higher. Both are the node's whole draw, idle included.
 - **What is a hang?** The spec doesn't say. A child hangs if it prints nothing for `--hang-after`,
   or takes that long to exit once it's asked to.
-- **Should a node fail because this machine can't start its child?** It does. Each child takes about 5
-  open files, so with a hard limit of 1,024, all but about 200 of the nodes that could run at once use
-  up their attempts in an instant, and are listed as failed, with the reason. They could wait for
-  another child to end instead, or be listed as "unfinished".
 - **What about a worker that can't be killed?** A node's power is released once its child's exit is
   seen. A worker that's out of reach, as under sudo, or because the process that tracks the child's
   tree was killed, can go on drawing power that isn't predicted. The alternative is to fail the node
@@ -26,8 +22,10 @@
 3. A node only passes if one stress child showed life after the full duration, and then exited cleanly.
 4. A node gets all of its allowed restarts and no more, and is then reported failed with every exit
    status.
-5. No node waits for nothing: a rack that's accepted runs until every node has passed or failed.
+5. No node waits for nothing: a rack that's accepted runs until every node has passed or failed, or
+   until no child is running and none can be started.
 6. No stress child outlives the run.
+7. A node is only failed for what its own children did.
 
 ## Other rules
 - A rack is refused before anything starts if it's over the limit while idle, or if some node couldn't
@@ -38,7 +36,9 @@
 - During its ramp, a node reserves the higher of its surge and its stress draw.
 - A child that exits before it's asked to has failed, even with exit code 0. Until it's asked, it keeps
   its power and can hang like any other, though its duration is over.
-- A child that can't be started uses up an attempt. The final list gives the reason.
+- After a start that fails, the node waits as it did before. One that's owed a restart keeps its power,
+  and still goes ahead of every fresh start. A child that outlives its kill hasn't ended, so it doesn't
+  let starts go on.
 - If a child is still there 10 seconds after it was killed, its node fails with no restart, and its
   power stays reserved. This is the exception to rules 4 to 6: nodes that need that power end as
   "unfinished", and so can those in line behind them.

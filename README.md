@@ -38,6 +38,11 @@ The final list goes to standard output, even after Ctrl-C:
 The exit code is 0 if every node passed, 1 if any didn't, 2 if the run couldn't begin, and 3 if the
 final list couldn't be written.
 
+If this machine can't start a child, as when it's out of open files, the log has a `not_started` line
+with the node and the reason. That uses no attempt, isn't a restart, and has no row in the final list.
+Nothing more is started until some child has ended. If none is running, the run ends there, and the
+nodes that aren't done are listed as "unfinished".
+
 ## The rack file
 It's CSV, with a header and a row for each node.
 
@@ -79,6 +84,8 @@ rule has two limits:
   if it finds one. That it finds them is only tested.
 - A node is never restarted more often than allowed. It's only failed once its restarts are used up,
   or no exit was seen for its child.
+- Only the end of a node's own child uses up an attempt. A start that fails uses none, and leaves the
+  node waiting, or still owed its restart. No node is then admitted until a child's exit is seen.
 
 **Passes and hangs**
 - A node is given the result "passed" exactly if a child was recorded as running the full duration,
@@ -102,7 +109,8 @@ rule has two limits:
 - A rack that has been read is refused for its power exactly if some node couldn't run even with the
   rest idle.
 - Whenever no child is left, not even a stuck one, and some node isn't done, a node is admitted when
-  the event loop asks. That the loop keeps asking until the end is only tested.
+  the event loop asks, unless a start has failed since the last exit. That the loop keeps asking until
+  the end is only tested.
 
 The proofs are about calls that return, so they don't rule out a panic. They take the system's word
 for what each child printed and how it ended.
@@ -119,6 +127,8 @@ for each event. If not, the program panics.
 - That a signal or a suspension doesn't fail a healthy node, and that no child outlives the run.
   test/run.sh tries those with real processes, and suspends a rack of 250.
 - That an exit is taken in even if another process has the child's output open.
+- That 400 healthy nodes pass with only 1,024 open files, and that the run ends if a start fails with
+  no child running.
 - The order of the starts, and that a node starts as soon as there's room beside running children.
 - The options and their defaults, reading the rack file, the final list's totals, and the text of the
   log and the live table.

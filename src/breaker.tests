@@ -23,6 +23,8 @@ FakeMeter is Meter {
   fn children(self) -> List<Child> { @connected }
 }
 
+with scenarios, Meter = FakeMeter {}
+
 fn metered_child() -> u8 {
   name = Env.args().last() else panic("a child is given its node's name")
   process = process_with_pid(Process.pid())
@@ -59,8 +61,9 @@ fn metered_need(rack: [Machine], restarts: Int) -> Int {
     latest = children.last_where(child => child.name == machine.name) else return machine.idle
     code = latest.process.exit_code() else return max(latest.draw(machine), machine.stress)
 
-    // A fault can stop a child before it reaches the meter, and that still uses up an attempt.
-    attempts = Exec.spawn.calls.count(call => call.args.run.words().last() == machine.name)
+    // A fault can stop a child before it reaches the meter, and that still uses up an attempt. A
+    // start that's made to fail doesn't, and isn't among these calls.
+    attempts = Exec.calls.count(words => words.last() == machine.name)
     if code != 0 and attempts <= restarts { machine.stress } else { machine.idle }
   })
 }
@@ -124,16 +127,14 @@ const full_rack: List<Machine> = [
   Machine { name: "b", idle: 100, surge: 300, stress: 300, ramp_ms: 0, faults: "" },
 ]
 
-test "a failed node's power waits for its restart, whatever is delayed or killed"
-    with scenarios, Meter = FakeMeter {} {
+test "a failed node's power waits for its restart, whatever is delayed or killed" {
   with_rack(full_rack, 400, restarts: 2, () => {
     _ = simulate(() => run_command("run rack.csv --breaker 400 --duration 3s --hang-after 2s"))
     expect Meter.children().map(child => child.name).is_sorted()
   })
 }
 
-test "the meter counts a failed node's power while its restart has to wait"
-    with scenarios, Meter = FakeMeter {} {
+test "the meter counts a failed node's power while its restart has to wait" {
   rack = [Machine { ..full_rack[0], surge: 400 }, full_rack[1]]
   with_rack(rack, 600, restarts: 2, () => {
     process = start_command("run rack.csv --breaker 600 --duration 3s --hang-after 2s")
@@ -151,7 +152,7 @@ expect queue_jumpers([
   "info: start at=5 c",
 ]) == ["b"]
 
-test "the meter reads each surge" with scenarios, Meter = FakeMeter {} {
+test "the meter reads each surge" {
   with_rack(tight_rack, 950, restarts: 1, () => {
     process = start_command("run rack.csv --breaker 950 --duration 4s --hang-after 2s --restarts 1")
     wait(1s)
@@ -182,7 +183,7 @@ data Shape { surge: Small, stress: Small, ramp: Small, troubles: Troubles }
 test "any rack stays under its breaker, and each node ends as its faults say" (
   shapes: [Shape; 4],
   spare: Small,
-) with scenarios, Meter = FakeMeter {} {
+) {
   var rack = List<Machine>(), expected = List<Text>(), most = 0
   for at, shape in shapes {
     rack.push(Machine {
@@ -206,8 +207,7 @@ test "any rack stays under its breaker, and each node ends as its faults say" (
   })
 }
 
-test "whatever is delayed or killed, the breaker holds and every pass is earned"
-    with scenarios, Meter = FakeMeter {} {
+test "whatever is delayed or killed, the breaker holds and every pass is earned" {
   with_rack(tight_rack, 950, restarts: 2, () => {
     result = simulate(() => run_command("run rack.csv --breaker 950 --duration 3s --hang-after 2s"))
     for machine in tight_rack {
@@ -222,8 +222,7 @@ test "whatever is delayed or killed, the breaker holds and every pass is earned"
   })
 }
 
-test "the children are still heard after the machine has paused"
-    with scenarios, Meter = FakeMeter {} {
+test "the children are still heard after the machine has paused" {
   with_rack(tight_rack, 950, restarts: 2, () => {
     // In this run, a wait for the children takes a millisecond to be answered.
     simulate(replay: "random_fault(step, 0), dice(890641)", () => {
@@ -235,7 +234,7 @@ test "the children are still heard after the machine has paused"
   })
 }
 
-test "no child outlives a signal, whenever it comes" with scenarios, Meter = FakeMeter {} {
+test "no child outlives a signal, whenever it comes" {
   delay = 700ms * each(0..10)
   signal = each(unix.SignalKind.term, :hup, :kill)
   with_rack(tight_rack, 950, restarts: 2, () => {

@@ -34,6 +34,8 @@ pub type BurnIn {
   pub readonly nodes: List<Node>,
   pub readonly schedule: Schedule,
   reservations: List<Reservation?>,
+  // A start has failed, and no child has ended since.
+  pub readonly is_on_hold: Bool = false,
 }
   claim @nodes.size == @schedule.slots.size and @nodes.size == @reservations.size
   // Every child is counted until its exit is seen.
@@ -67,6 +69,7 @@ pub type BurnIn {
           and (old @nodes)[node].attempts.is_prefix_of(@nodes[node].attempts)
       }
   }
+  claim every method except [undo_start, end_attempt] { @is_on_hold == old @is_on_hold }
 
 spec fn differ_only_at(before: [Node], after: [Node], node: Int) -> Bool {
   after.size == before.size
@@ -83,6 +86,7 @@ pub fn BurnIn.new(servers: [Server], breaker: Watts, rules: Rules) -> BurnIn {
     result.schedule.breaker == breaker
       and result.schedule.slots.map(slot => slot.profile) == servers.map(server => server.profile)
       and result.nodes.all(node => node.rules == rules and node.phase is :waiting)
+      and not result.is_on_hold
       and result.nodes.map(node => node.name) == servers.map(server => server.name)
   }
 
@@ -168,9 +172,12 @@ pub fn BurnIn.start_next(edit self) -> Size? {
     }
   }
 
-  // The burn-in never stalls: if no child is left and some node isn't done, one is admitted.
-  claim if needs_a_start(old @nodes) { result is not none }
+  // Nothing is admitted after a failed start. Otherwise the burn-in never stalls: if no child is
+  // left and some node isn't done, one is admitted.
+  claim if @is_on_hold { result is none }
+  claim if needs_a_start(old @nodes) and not @is_on_hold { result is not none }
 
+  if @is_on_hold { return none }
   proof someone_can_start(self)
   node = try @schedule.next_in_line(candidates(@nodes))
   prove if needs_a_start(@nodes) {
@@ -188,6 +195,28 @@ pub fn BurnIn.start_next(edit self) -> Size? {
 
   @nodes[node].start(@schedule.now)
   node
+}
+
+// The admitted node's child couldn't be started. This machine may be short of something, so no
+// other start is tried until a child has ended.
+pub fn BurnIn.undo_start(edit self, node: Size) {
+  require node < @nodes.size
+  claim differ_only_at(old @nodes, @nodes, node) and @is_on_hold
+
+  // It uses no attempt, and a node that was owed a restart still is.
+  claim @nodes[node].attempts == (old @nodes)[node].attempts
+    and @nodes[node].phase == if @nodes[node].attempts.size == 0 { :waiting } else { :restarting }
+
+  @nodes[node].undo_start()
+  if @nodes[node].phase is :restarting {
+    some(reservation) = @reservations[node] else panic("an admitted node has a reservation")
+    @schedule.keep(reservation)
+  } else {
+    reservation = @reservations[node].take() else panic("an admitted node has a reservation")
+    @schedule.release(take reservation)
+  }
+
+  @is_on_hold = true
 }
 
 // See `Node.await_response`.
@@ -253,7 +282,9 @@ pub fn BurnIn.end_attempt(edit self, node: Size, status: Status) {
   claim differ_only_at(old @nodes, @nodes, node)
   claim @nodes[node].attempts.map(attempt => attempt.status)
     == (old @nodes)[node].attempts.map(attempt => attempt.status) + [status]
+  claim @is_on_hold == (old @is_on_hold and status is :never_exited)
 
+  if status is not :never_exited { @is_on_hold = false }
   @nodes[node].end_attempt(status, @schedule.now)
   match @nodes[node].phase {
     :restarting => {

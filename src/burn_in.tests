@@ -70,6 +70,22 @@ test "a restart waits for room for its surge, without holding up other restarts"
   _ = rack.finish()
 }
 
+test "after a failed start, the node's power is as it was, and nothing starts until an exit" {
+  var rack = rack_of([server, server, server], 5000)
+  expect rack.bring_up() == 0 and rack.bring_up() == 1 and rack.start_next() == 2
+  rack.undo_start(2)
+  expect rack.schedule.reserved() == 700 and rack.start_next() is none
+
+  rack.end_attempt(1, :exited(1))
+  expect rack.start_next() == 1
+  rack.undo_start(1)
+  expect rack.schedule.reserved() == 700 and rack.start_next() is none
+
+  rack.end_attempt(0, :exited(1))
+  expect rack.start_next() == 0 and rack.start_next() == 1 and rack.start_next() == 2
+  _ = rack.finish()
+}
+
 test "a child that outlives its kill keeps its power" {
   var rack = rack_of([server, server], 600)
   expect rack.bring_up() == 0

@@ -6,6 +6,7 @@ import ./report
 
 pub type Entry =
   | started
+  | not_started(reason: Text)
   | surging(until: Duration)
   | hung
   | ended(last_error: Text)  // with the last line that the child wrote to standard error
@@ -29,6 +30,7 @@ pub fn record(burn_in: BurnIn, position: Size, entry: Entry) {
   match entry {
     :started if node.restarts() == 0 => logging.info("start", fields)
     :started => logging.info("restart", fields + [("restart", "{node.restarts()}")])
+    :not_started(reason) => logging.warn("not_started", fields + [("reason", "{reason}")])
     :surging(until) => logging.info("surge", fields + [("until", "{clock_time(until)}")])
     :hung => logging.warn("hang", fields)
     :ended(_) if node.phase is :passed => logging.info("passed", fields)

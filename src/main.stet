@@ -26,9 +26,14 @@ claim never uses Node.end_duration except [BurnIn.end_duration]
 claim never uses BurnIn.await_response except [Runner.start_next, Runner.check_children]
 claim never uses Node.await_response except [BurnIn.await_response]
 
-// A node is only failed for what its own children did: nothing but a child's end uses up an attempt.
+// A node is only failed for what its own children did: nothing but a child's end uses up an
+// attempt.
 claim never uses BurnIn.end_attempt except [Runner.listen]
 claim never uses Node.end_attempt except [BurnIn.end_attempt]
+
+// Nor is a child's power given up in any other way, unless it never started.
+claim never uses BurnIn.undo_start except [Runner.start_next]
+claim never uses Node.undo_start except [BurnIn.undo_start]
 
 // Burns in a simulated rack of servers without tripping its breaker.
 type Action =

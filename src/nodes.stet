@@ -38,7 +38,7 @@ pub table Phase.has_child(self) -> Bool {
   :waiting or :restarting or :passed or :failed or :stuck              => false
 }
 
-pub type Status = exited(Int) | killed(Int) | not_started(Text) | never_exited
+pub type Status = exited(Int) | killed(Int) | never_exited
 pub type Ending = full_duration | early | hung
 
 // What became of one child.
@@ -100,10 +100,9 @@ pub type Node {
     else => @attempts.size <= @rules.restarts
   }
   claim every method { @name == old @name and @rules == old @rules }
-  // Only `end_attempt` records a child's end, or takes a child away.
-  claim every method except [end_attempt] {
-    @attempts == old @attempts and (@phase.has_child() or @phase == old @phase)
-  }
+  // Only `end_attempt` records a child's end, or takes away a child that was started.
+  claim every method except [end_attempt] { @attempts == old @attempts }
+  claim every method except [end_attempt, undo_start] { @phase.has_child() or @phase == old @phase }
 
 pub fn Node.new(name: Str, rules: Rules) -> Node { Node { name, rules } }
 
@@ -139,6 +138,14 @@ pub fn Node.start(edit self, now: Duration) {
   claim @phase == :starting(now + @rules.hang_after)
 
   @phase = :starting(now + @rules.hang_after)
+}
+
+// The child couldn't be started, so the node waits as it did before.
+pub fn Node.undo_start(edit self) {
+  require @phase is :starting(_)
+  claim @phase is :waiting | :restarting
+
+  @phase = if @attempts.is_empty() { :waiting } else { :restarting }
 }
 
 // The child has just been started or asked to exit. Its time to respond counts from now, since this

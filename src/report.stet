@@ -3,7 +3,8 @@ import time
 import unicode
 import ./nodes { Attempt, Node }
 
-// A run leaves a node unfinished if it's interrupted, or a stuck child holds the power it needs.
+// A run leaves a node unfinished if it's interrupted, if no child can be started, or if a stuck
+// child holds the power it needs.
 pub type Verdict = passed | failed | unfinished
 
 pub fn verdict(node: Node) -> Verdict {
@@ -32,14 +33,12 @@ pub fn describe(attempt: Attempt) -> Text {
     :exited(code) => result.ends_with("exit code {code}")
     :killed(signal) => result.ends_with("signal {signal}")
     :never_exited => result.ends_with("no exit was seen")
-    :not_started(reason) => result.ends_with(reason)
   }
 
   status = match attempt.status {
     :exited(code) => "exit code {code}"
     :killed(signal) => "signal {signal}"
     :never_exited => "no exit was seen"
-    :not_started(reason) => return "didn't start: {reason}"
   }
 
   match attempt.ending {

@@ -12,11 +12,10 @@ fn failed_node(name: Str, statuses: [Status]) -> Node {
 }
 
 test "each kind of status is spelled out" {
-  node = failed_node("a", [:exited(3), :not_started("no room"), :killed(11), :never_exited])
+  node = failed_node("a", [:exited(3), :killed(11), :never_exited])
   expect final_list([node]) == """
     NODE  RESULT  RESTARTS  CHILDREN
-    a     failed         3  ended early after 0s: exit code 3
-                            didn't start: no room
+    a     failed         2  ended early after 0s: exit code 3
                             ended early after 0s: signal 11
                             ended early after 0s: no exit was seen
     0 passed, 1 failed

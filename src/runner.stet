@@ -86,7 +86,7 @@ fn Runner.has_unheard_exit(self) -> Bool {
   false
 }
 
-// Returns false if no node could be admitted.
+// Returns whether it started a child.
 fn Runner.start_next(edit self) -> Bool {
   // Each child needs an admission of its own.
   claim before exec.start(_, _) { last BurnIn.start_next returned some(_) }
@@ -114,13 +114,15 @@ fn Runner.start_next(edit self) -> Bool {
 
   claim after exec.start returned :started(_) { Children<Size>.add called }
 
-  // An attempt is only ended here if that node's child didn't start.
-  claim before BurnIn.end_attempt(_, node, status) {
+  // An admission is taken back exactly if that node's child didn't start.
+  claim before BurnIn.undo_start(_, node) {
     last BurnIn.start_next returned some(admitted)
       and node == admitted
-      and status is :not_started(_)
       and not exec.start returned :started(_)
   }
+
+  claim after exec.start returned :not_runnable { BurnIn.undo_start called }
+  claim after exec.start returned :failed(_) { BurnIn.undo_start called }
 
   _ = @update_clock()
   if @has_unheard_exit() { return false }
@@ -129,21 +131,23 @@ fn Runner.start_next(edit self) -> Bool {
   // In a tree, the child's exit isn't reported until all that it started is gone too.
   options = exec.Start { output: :pipe, error: :pipe, group: :tree(0s) }
   started = exec.start(@program.command(node, @burn_in.nodes[node]), options)
-  @log(node, :started)
-  match take started {
+  reason: Text = match take started {
     :started(child) => {
+      @log(node, :started)
       if not @children.add(node, :started(child), stop: stop_options) {
         panic("a node has one child at a time")
       }
 
       @await_response(node)
+      return true
     }
-    :not_runnable => @end_attempt(node, :not_started("it isn't a program"))
-    :failed(_) if tasks.is_canceled() => {}  // The run is ending, which isn't the node's fault.
-    :failed(cause) => @end_attempt(node, :not_started("{cause}"))
+    :not_runnable => "it isn't a program"
+    :failed(cause) => "{cause}"
   }
 
-  true
+  @burn_in.undo_start(node)
+  @log(node, :not_started(reason))
+  false
 }
 
 // Waits for up to `limit` for news of the children, and acts on it. Returns false if there was
@@ -230,7 +234,6 @@ fn status_of(run: exec.RunResult) -> Status {
     :exited(code) => run.status == :exited(code) or run.stop_result == :exited(code)
     :killed(signal) => run.status == :killed(signal) or run.stop_result == :killed(signal)
     :never_exited => true
-    :not_started(_) => false
   }
 
   match (run.status, run.stop_result) {

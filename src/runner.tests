@@ -233,7 +233,7 @@ test "a start that's cut short by canceling the run doesn't use up an attempt" {
   with Clock = PausingClock { reads_before: 1, pause: 2s } {
     Exec.spawn.answer_next(:canceled)
     [a] = tasks.limit_waits(1s, () => burn(["a"], 500)) else panic("there's one")
-    expect Exec.spawn.calls.size == 1 and a.attempts == []
+    expect Exec.spawn.calls.size == 1 and a.attempts == [] and a.phase == :waiting
   }
 }
 
@@ -334,6 +334,14 @@ test "a node that crashes during its surge keeps that headroom, wherever a pause
     _ = burn_servers(uneven_pair, 600)
     expect starts().starts_with("a a ") and starts().contains("b")
   }
+}
+
+test "the log has the node and the reason for a failed start, and doesn't call it a restart" {
+  plan("a", [exits(2, 3), Script { runnable: false }])
+  [a] = burn(["a"], 500) else panic("there's one")
+  expect a.phase == :restarting and a.restarts() == 0
+  expect Log.lines[3..]
+    == [`warn: not_started at="0:00:02.0" node="a" rack_watts=100 reason="it isn't a program"`]
 }
 
 test "the log has each start, surge window, failure and restart" {

@@ -93,7 +93,7 @@ pub fn Schedule.time_surge(edit self, reservation: Reservation) {
   slot.load = :running(@now + slot.profile.ramp)
 }
 
-// The child has exited, and another is to follow it.
+// The child has exited or couldn't be started, and another is to follow it.
 pub fn Schedule.keep(edit self, reservation: Reservation) {
   require reservation.node < @slots.size and @slots[reservation.node].load is not :idle
   claim @slots == with_load(old @slots, reservation.node, :kept)
