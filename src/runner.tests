@@ -1,5 +1,6 @@
 // These tests run the event loop on scripted children, in simulated time.
 import exec { FakeExec, FakeStreams, Script, ScriptStep, Scripts }
+import net
 import sim
 import system { FakeLog }
 import unix { FakeTerminal }
@@ -255,6 +256,57 @@ test "a child that hangs early on is never taken to have finished, wherever a pa
     [a] = burn(["a"], 500) else panic("there's one")
     expect a.attempts[0].ending == :hung and Exec.signals[0] == :kill
   }
+}
+
+// A real wait only reads from so many children, about 128. With this, it reads from one, since the
+// ten reads that follow any output find nothing.
+type NarrowReads { skips: Int = 0 }
+
+NarrowReads is Net {
+  fn read_some(edit self, c: net.Conn, edit into: List<u8>, max_bytes: Int) -> Net.read_some {
+    @skips -= 1
+    if @skips >= 0 { return :ok(0) }
+    answer = Net.read_some(c, edit into, max_bytes)
+    if answer is :ok(size) and size > 0 { @skips = 10 }
+    answer
+  }
+
+  forward listen,
+    listen_as,
+    accept,
+    connect,
+    connect_public,
+    read,
+    write,
+    write_pieces,
+    write_counted,
+    peek,
+    write_some,
+    wait_for_any,
+    wait_for_close,
+    bytes_written,
+    unacked_bytes,
+    peer_key,
+    cancel_on_close,
+    shutdown,
+    cancel_holder,
+    close,
+    reset_on_close,
+    is_open,
+    keep_open,
+    attach_to_task
+}
+
+test "a second pause doesn't fail the children that haven't been heard since the first" {
+  Exec.register(self_exe, exits(100, 0))
+  at = each(20..60)
+  with Net = NarrowReads {}, Clock = PausingClock { reads_before: at, pause: 4s } {
+    with Clock = PausingClock { reads_before: at + each(1..8), pause: 2s } {
+      _ = burn(["a", "b", "c", "d", "e"], 5000, Rules { ..rules, duration: 3s, restarts: 0 })
+    }
+  }
+
+  expect Exec.signals == [:term, :term, :term, :term, :term]
 }
 
 // The time between two outputs, in steps of 400 ms, so that none falls just as `short_run` ends.
