@@ -5,7 +5,7 @@ import tasks
 import ./burn_in { BurnIn }
 import ./display { Display }
 import ./journal
-import ./nodes { Node, Status }
+import ./nodes { Node, Status, has_missed_deadline }
 import ./programs { Program }
 
 pub type Runner {
@@ -257,6 +257,13 @@ fn Runner.check_children(edit self, polled_at: Duration) {
       and key == node
       and last Exec.has_ended(asked) returned false
       and asked == child
+  }
+
+  // No child is taken to be silent while it has output that this program hasn't read.
+  claim before BurnIn.check(rack, node, alive_at) {
+    if rack.nodes.get(node) is some(judged) and has_missed_deadline(judged, alive_at) {
+      judged.phase is :finishing(_, _) or last Runner.is_pipe_empty(_, node) returned true
+    }
   }
 
   // Each order is carried out, and only a hung child is killed.
