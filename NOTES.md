@@ -51,7 +51,6 @@
 - The time in "ended early after" runs until the exit was read, so it can include such a holdup.
 - If another process still has a child's output open, its exit is taken 200 ms late, and no node
   starts meanwhile.
-- A hung child is killed up to a second late if other children are printing without a break.
 - A name has to be unique, and can't be empty, begin with - or +, or have control characters.
 - Other columns in the rack file are ignored, so a misspelled `faults` means that there are none.
 - If the terminal is too short for every node, the live table shows those in trouble first.

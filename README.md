@@ -93,7 +93,8 @@ rule has two limits:
 - Each output that's read adds at most `--hang-after` to the time that a child can be credited with,
   however late it's read, and nothing else adds to it. A child that's heard in time loses none.
 - Only a child's own standard output counts as a sign of life. When a child is checked, it's killed
-  exactly if its deadline has passed. That it's checked on time, by the right clock, is only tested.
+  exactly if its deadline has passed. It's never killed for silence unless its pipe was just found
+  empty. That it's checked on time, by the right clock, is only tested.
 - A child is only asked to exit once it's been heard from after its full duration. That output only
   counts if, since the duration was seen to be over, its pipe was found empty or was read once before.
   The first output that counts is enough, if it's heard in time. That this leaves out all that was

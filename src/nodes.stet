@@ -251,12 +251,11 @@ pub spec fn has_run_its_time(node: Node, at: Duration) -> Bool {
     and at - since >= node.rules.duration
 }
 
-// Whether `check` would take the child to be hung.
-pub fn Node.is_overdue(self, at: Duration) -> Bool {
-  claim result == has_missed_deadline(self, at)
+// Whether `check` would take the child to be hung, unless it's heard from first.
+pub fn Node.has_gone_quiet(self, at: Duration) -> Bool {
+  claim result == (has_missed_deadline(self, at) and @phase is not :finishing(_, _))
 
-  @phase is :starting(deadline) | :running(_, deadline, _) | :finishing(_, deadline)
-    and at >= deadline
+  @phase is :starting(deadline) | :running(_, deadline, _) and at >= deadline
 }
 
 // Judges a child that was still alive at `alive_at`, and whose output up to then has been heard.

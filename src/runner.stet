@@ -19,8 +19,7 @@ pub type Runner {
   errors: Map<Size, List<u8>> = Map(),
 }
 
-const shortest_wait = 10ms   // A wait that runs out before it's answered hears nothing.
-const longest_catch_up = 1s  // Otherwise a child that never stops printing would shield a hung one.
+const shortest_wait = 10ms  // A wait that runs out before it's answered hears nothing.
 const kept_error_bytes = 200
 
 // By default an exit isn't reported until the child's output is closed, which is never if a process
@@ -53,18 +52,9 @@ pub fn Runner.run(edit self) {
     // A child is judged as of the time before its output was read. Otherwise a pause in this
     // program, as for Ctrl-Z, would look like silence from every child.
     polled_at = @update_clock()
-    _ = @listen(max(wake_at - polled_at, shortest_wait))
-    @catch_up(polled_at)
+    @listen(max(wake_at - polled_at, shortest_wait))
+    @end_durations()
     @check_children(polled_at)
-  }
-}
-
-// One wait may not reach every child that has output, as when it has piled up during a pause. So
-// before any child is taken to be hung, this listens until there's nothing left to hear.
-fn Runner.catch_up(edit self, polled_at: Duration) {
-  give_up_at = @burn_in.schedule.now + longest_catch_up
-  while @burn_in.nodes.any(node => node.is_overdue(polled_at)) {
-    if not @listen(shortest_wait) or @burn_in.schedule.now >= give_up_at { return }
   }
 }
 
@@ -150,9 +140,8 @@ fn Runner.start_next(edit self) -> Bool {
   false
 }
 
-// Waits for up to `limit` for news of the children, and acts on it. Returns false if there was
-// none.
-fn Runner.listen(edit self, limit: Duration) -> Bool {
+// Waits for up to `limit` for news of the children, and acts on it.
+fn Runner.listen(edit self, limit: Duration) {
   // A child's standard output is a sign of life, and nothing else is.
   claim before BurnIn.hear(_, node) {
     last Children<Size>.next returned some(:output(source, _)) and source == node
@@ -173,9 +162,7 @@ fn Runner.listen(edit self, limit: Duration) -> Bool {
 
   tasks.limit_waits(limit, () => @children.wait())
   _ = @update_clock()
-  var has_news = false
   while @children.next() is some(event) {
-    has_news = true
     match event {
       :output(node, _) => if @burn_in.hear(node) is some(until) { @log(node, :surging(until)) }
       :exited(node, run) => @end_attempt(node, status_of(run))
@@ -186,9 +173,6 @@ fn Runner.listen(edit self, limit: Duration) -> Bool {
       :writable(_) => {}
     }
   }
-
-  @end_durations()
-  has_news
 }
 
 // Notes whose duration is over. All the output that has been read has to be heard first.
@@ -205,7 +189,8 @@ fn Runner.end_durations(edit self) {
   }
 }
 
-// Whether the node's child is known to have no standard output waiting to be read.
+// Whether the node's child is seen to have no standard output waiting to be read. If it has ended,
+// its pipe may be gone.
 fn Runner.is_pipe_empty(self, node: Size) -> Bool {
   claim if result {
     last Children<Size>.child(_, key) returned some(child)
@@ -213,12 +198,13 @@ fn Runner.is_pipe_empty(self, node: Size) -> Bool {
       and last Exec.stream(owner, stream) returned some(pipe)
       and owner == child
       and stream is :output
-      and last Net.peek(peeked) returned :quiet
+      and last Net.peek(peeked) returned seen
       and peeked == pipe
+      and seen is not :has_input
   }
 
   child = @children.child(node) else return false
-  Exec.stream(child, :output) is some(pipe) and Net.peek(pipe) is :quiet
+  Exec.stream(child, :output) is some(pipe) and Net.peek(pipe) is not :has_input
 }
 
 // `stop_result` is how a child ended after it was told to stop. That can be an ordinary exit, if it
@@ -278,6 +264,9 @@ fn Runner.check_children(edit self, polled_at: Duration) {
 
   for node in 0..@burn_in.nodes.size {
     if not (@burn_in.nodes[node].next_check() is some(due) and due <= polled_at) { continue }
+
+    // One wait may not reach every child that has output, as when it has piled up during a pause.
+    if @burn_in.nodes[node].has_gone_quiet(polled_at) and not @is_pipe_empty(node) { continue }
 
     // A child that has already ended may not have run the full duration. Its exit is on its way.
     child = @children.child(node) else continue

@@ -113,6 +113,26 @@ END
   expect_list 'a     passed         0  ran the full duration: exit code 0' '1 passed, 0 failed'
 }
 
+closes_its_output() {
+  add_node a <<'END'
+trap 'exit 0' TERM
+echo begun
+exec >&-
+while :; do sleep 0.1; done
+END
+  burn 1 --breaker 1000 --hang-after 2s --restarts 0
+  expect_list 'a     failed         0  hung after 2s: signal 9' '0 passed, 1 failed'
+}
+
+prints_without_a_break_instead_of_exiting() {
+  add_node a <<'END'
+trap '' TERM
+yes
+END
+  burn 1 --breaker 1000 --hang-after 1s --restarts 0
+  expect_list 'a     failed         0  hung after 1s: signal 9' '0 passed, 1 failed'
+}
+
 # Each child prints nearly a pipeful and hangs, while the orchestrator is suspended and before the
 # duration is over. There are more of them than one wait can read.
 last_words_are_read_late() {
@@ -146,7 +166,8 @@ END
 pids=
 for case in one_line_then_nothing only_errors_then_a_restart not_asked_until_it_prints \
   exits_before_it_prints keeps_its_power_until_it_prints prints_then_exits_badly \
-  prints_without_a_break last_words_are_read_late; do
+  prints_without_a_break closes_its_output prints_without_a_break_instead_of_exiting \
+  last_words_are_read_late; do
   mkdir "$case"
   (cd "$case"; "$case") > "$case.log" 2>&1 &
   pids="$pids $!"
