@@ -1,20 +1,5 @@
 # Notes
 
-## Open questions
-- **How much does a restarting node keep?** It keeps its stress draw, and no node gets a fresh start
-  until it has restarted. Its new surge has to be admitted like any other. So in a full rack, a node
-  with a bigger surge than its neighbors may have to wait for one of them to finish. Reserving every
-  node's surge for the whole run would avoid that, but then fewer nodes could run at once.
-- **Is the stress draw above the surge?** The spec's "more while under stress" can be read both
-  ways, so a profile may have either one higher. Both are the node's whole draw, idle included.
-- **What is a hang?** The spec doesn't say. A child hangs if it prints nothing for `--hang-after`,
-  or takes that long to exit once it's asked to.
-- **What about a worker that can't be killed?** A node's power is released once its child's exit is
-  seen. A worker that's out of reach, as under sudo, or because the process that tracks the child's
-  tree was killed, can go on drawing power that isn't predicted. The alternative is to fail the node
-  and keep its power whenever something still has its child's output open, which would also fail a
-  healthy node whose output was handed to a daemon.
-
 ## Rules that must always hold
 1. The breaker never trips: the predicted draw, surges included, is within the limit at every instant.
 2. A node that fails doesn't lose its power to another. It stays reserved from the failure until the
@@ -33,7 +18,12 @@
 - Nodes start in order of how far their surge is above their stress draw, and then in the file's
   order. One that has to wait for another node to finish lets those behind it go first.
 - A child's ramp and its duration both count from its first output. Until then it's taken to be surging.
-- During its ramp, a node reserves the higher of its surge and its stress draw.
+- A node's surge may be above or below its stress draw, and both include idle. During its ramp, it
+  reserves the higher of the two.
+- A restarting node keeps its stress draw, and its new surge is admitted like any other. So in a full
+  rack, it may have to wait for a neighbor to finish.
+- A node's power is released when its last child's exit is seen, even if a worker is left running.
+- A child has hung if it prints nothing for `--hang-after`, or takes that long to exit once it's asked.
 - A child that exits before it's asked to has failed, even with exit code 0. Until it's asked, it keeps
   its power and can hang like any other, though its duration is over.
 - After a start that fails, the node waits as it did before. One that's owed a restart keeps its power,

@@ -68,6 +68,9 @@ rule has two limits:
 - Only one read, of up to 64 KB, is taken to be old. That's all that a pipe normally holds, but older
   output can count if the pipe is bigger, or if the output was held in a buffer on its way there.
 
+**A worker that can't be killed, as under sudo, may go on drawing power that isn't predicted,** since
+a node's power is released when its child's exit is seen.
+
 ## What's proved
 **The breaker**
 - For any schedule and any candidate start, a start that's admitted keeps the predicted draw within
@@ -130,6 +133,7 @@ for each event. If not, the program panics.
 - That an exit is taken in even if another process has the child's output open.
 - That 400 healthy nodes pass with only 1,024 open files, and that the run ends if a start fails with
   no child running.
+- That a healthy child is asked to exit at its next output, even if it prints without a break.
 - The order of the starts, and that a node starts as soon as there's room beside running children.
 - The options and their defaults, reading the rack file, the final list's totals, and the text of the
   log and the live table.
