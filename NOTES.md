@@ -1,22 +1,33 @@
 # Notes
 
+## Open questions
+- Should a removed node, which is given 0 W, still be run if it hadn't finished? Today it is, like any
+  other node, so its stress program decides its result.
+
 ## Rules that must always hold
-1. The breaker never trips: the predicted draw, surges included, is within the limit at every instant.
+1. The breaker never trips: the predicted draw, surges and finished nodes included, is within the limit
+   at every instant.
 2. A node that fails doesn't lose its power to another. It stays reserved from the failure until the
-   replacement's exit is seen, and no fresh start goes ahead of the restart.
+   replacement's exit is seen, and no fresh start goes ahead of the restart. A restart that's owed from
+   an earlier run holds no power until it starts, but it still goes ahead of every fresh start.
 3. A node only passes if one stress child showed life after the full duration, and then exited cleanly.
 4. A node gets all of its allowed restarts and no more, and is then reported failed with every exit
-   status.
+   status. That's counted across all the runs on one record, unless the node is retested.
 5. No node waits for nothing: a rack that's accepted runs until every node has passed or failed, or
    until no child is running and none can be started.
 6. No stress child outlives the run.
 7. A node is only failed for what its own children did.
+8. However a run is stopped, even by a power cut, its record is usable. No saved exit status is ever
+   lost or counted twice, and no unearned pass appears.
+9. A run that's refused starts nothing, and leaves its record as it was.
 
 ## Other rules
 - A rack is refused before anything starts if it's over the limit while idle, or if some node couldn't
-  run even with all the others idle.
+  run even with all the others idle. That goes for a node that has already finished, too.
 - Nodes start in order of how far their surge is above their stress draw, and then in the file's
   order. One that has to wait for another node to finish lets those behind it go first.
+- A restart that's owed from an earlier run waits for those of nodes that have failed in this one, or
+  it could take the room that their surges need.
 - A child's ramp and its duration both count from its first output. Until then it's taken to be surging.
 - A node's surge may be above or below its stress draw, and both include idle. During its ramp, it
   reserves the higher of the two.
@@ -26,15 +37,23 @@
 - A child has hung if it prints nothing for `--hang-after`, or takes that long to exit once it's asked.
 - A child that exits before it's asked to has failed, even with exit code 0. Until it's asked, it keeps
   its power and can hang like any other, though its duration is over.
-- After a start that fails, the node waits as it did before. One that's owed a restart keeps its power,
-  and still goes ahead of every fresh start. A child that outlives its kill hasn't ended, so it doesn't
-  let starts go on.
+- After a start that fails, the node waits as it did before. One that's owed a restart keeps any power
+  that it held, and still goes ahead of every fresh start. A child that outlives its kill hasn't ended,
+  so it doesn't let starts go on.
 - If a child is still there 10 seconds after it was killed, its node fails with no restart, and its
   power stays reserved. This is the exception to rules 4 to 6: nodes that need that power end as
   "unfinished", and so can those in line behind them.
 - SIGINT, SIGTERM and SIGHUP kill the children, and the nodes that weren't done are listed as
-  "unfinished", even one whose child was just being started. Nothing is saved, so the next run starts
-  over.
+  "unfinished", even one whose child was just being started. Without `--record` nothing is saved, so the
+  next run starts over.
+- With `--record`, a child whose exit hadn't been read when the signal came was cut short, however it
+  ended, since a shutdown signals the children too. It isn't counted as a restart in that run's final
+  list. But a child's end is still saved if it had been killed as hung, if it outlives its kill, or if
+  it had been asked to exit and does so with 0.
+- If the last save fails, the exit code is 3 even after a signal.
+- If the record is removed during a run, the next save makes it again. If a file with other contents
+  takes its place, that's left alone, and saves fail.
+- A retest takes the technician's word that a child that outlived its kill is gone.
 - Holding the orchestrator up, as with Ctrl-Z, Ctrl-S or a log that nobody reads, doesn't suspend the
   children or make them count as hung. But if a child goes unheard for `--hang-after` or longer that
   way, none of that time counts toward its duration.
