@@ -1,14 +1,15 @@
 // The whole rack's burn-in. It ties each node's phase to its power, and decides who starts next.
 // It uses no ports: the runner tells it what happened, and carries out what it decides.
 import ./nodes {
-  Node, Order, Phase, Rules, Status, has_missed_deadline, has_restart_coming, has_run_its_time,
+  History, Node, Order, Phase, Rules, Status, has_missed_deadline, has_restart_coming,
+  has_run_its_time,
 }
 import ./power { Load, Profile, Watts, admits, reserved_power, share_of, with_load }
 import ./schedule {
   Reservation, Schedule, fits_once_settled, nothing_to_wait_for, one_holder_fits, settled_power,
 }
 
-pub data Server { name: Text, profile: Profile }
+pub data Server { name: Text, profile: Profile, history: History = History {} }
 
 // Why a rack can't be burned in on this breaker.
 pub type Unfit = too_much_at_idle | never_fits(name: Text)
@@ -16,7 +17,7 @@ pub type Unfit = too_much_at_idle | never_fits(name: Text)
 // The load that the schedule has to count for a node in each phase.
 spec fn is_accounted_for(phase: Phase, load: Load) -> Bool {
   match phase {
-    :waiting | :passed | :failed => load is :idle
+    :waiting | :resuming | :passed | :failed => load is :idle
     :starting(_) => load is :starting
     :running(_, _, _) | :finishing(_, _) => load is :running(_)
     :killing(_) | :stuck => load is :starting | :running(_)
@@ -42,9 +43,10 @@ pub type BurnIn {
   claim every node in 0..@nodes.size {
     is_accounted_for(@nodes[node].phase, @schedule.slots[node].load)
   }
-  // From its first start to its last exit, through every restart, a node keeps its stress draw.
+  // From its first start in this run to its last exit, through every restart, a node keeps its
+  // stress draw.
   claim every node in 0..@nodes.size {
-    if @nodes[node].phase is not :waiting | :passed | :failed {
+    if @nodes[node].phase is not :waiting | :resuming | :passed | :failed {
       share_of(@schedule.slots[node], @schedule.now) >= @schedule.slots[node].profile.stress
     }
   }
@@ -77,6 +79,8 @@ spec fn differ_only_at(before: [Node], after: [Node], node: Int) -> Bool {
 }
 
 pub fn BurnIn.new(servers: [Server], breaker: Watts, rules: Rules) -> BurnIn {
+  require servers.all(server => server.history.fits(rules) and not server.history.is_stuck())
+
   // A rack is only refused if some node couldn't run even alone.
   claim succeeds == every server in servers {
     fits_alone(servers.map(each => each.profile), breaker, server.profile)
@@ -85,7 +89,9 @@ pub fn BurnIn.new(servers: [Server], breaker: Watts, rules: Rules) -> BurnIn {
   claim if succeeds {
     result.schedule.breaker == breaker
       and result.schedule.slots.map(slot => slot.profile) == servers.map(server => server.profile)
-      and result.nodes.all(node => node.rules == rules and node.phase is :waiting)
+      and result.nodes.all(node => node.rules == rules and not node.phase.has_child())
+      and result.nodes.map(node => node.history()) == servers.map(server => server.history)
+      and result.schedule.slots.all(slot => slot.load is :idle)
       and not result.is_on_hold
       and result.nodes.map(node => node.name) == servers.map(server => server.name)
   }
@@ -98,13 +104,19 @@ pub fn BurnIn.new(servers: [Server], breaker: Watts, rules: Rules) -> BurnIn {
 
   var reservations = List<Reservation?>()
   for _ in servers { reservations.push(none) }
-  BurnIn { nodes: servers.map(server => Node.new(server.name, rules)), schedule, reservations }
+  nodes = servers.map(server => Node.new(server.name, rules, server.history))
+  BurnIn { nodes, schedule, reservations }
 }
 
 pub fn BurnIn.advance(edit self, now: Duration) { @schedule.advance(now) }
 
+spec fn is_free_to_start_fresh(all: [Node], node: Node) -> Bool {
+  node.phase is :waiting and not all.any(other => other.phase is :resuming)
+}
+
 // The nodes that may start, if there's power. Fresh starts wait while any node is owed a restart,
-// or they could take the room that its surge needs.
+// or they could take the room that its surge needs. So could a restart from an earlier run, which
+// holds no power yet, so those come in between.
 fn candidates(all: [Node]) -> List<Size> {
   claim every position in result { position < all.size }
   claim if all.any(node => has_restart_coming(node)) {
@@ -116,10 +128,19 @@ fn candidates(all: [Node]) -> List<Size> {
   }
 
   claim if not all.any(node => has_restart_coming(node)) {
-    every position, node in all { result.has(position) == (node.phase is :waiting) }
+    every position, node in all {
+      result.has(position) == (node.phase is :resuming or is_free_to_start_fresh(all, node))
+    }
   }
 
-  phase: Phase = if all.any(node => node.is_owed_restart()) { :restarting } else { :waiting }
+  phase: Phase = if all.any(node => node.is_owed_restart()) {
+    :restarting
+  } else if all.any(node => node.phase is :resuming) {
+    :resuming
+  } else {
+    :waiting
+  }
+
   var found = List<Size>()
   for position, node in all {
     if node.phase == phase { found.push(position) }
@@ -130,8 +151,8 @@ fn candidates(all: [Node]) -> List<Size> {
 
 // No child is left, not even a stuck one, and some node isn't done.
 spec fn needs_a_start(all: [Node]) -> Bool {
-  all.all(node => node.phase is :waiting | :restarting | :passed | :failed)
-    and all.any(node => node.phase is :waiting | :restarting)
+  all.all(node => node.phase is :waiting | :restarting | :resuming | :passed | :failed)
+    and all.any(node => node.phase is :waiting | :restarting | :resuming)
 }
 
 // One of the candidates has room for its surge.
@@ -140,7 +161,8 @@ proof fn someone_can_start(burn_in: BurnIn) {
     any node in 0..burn_in.nodes.size {
       fits_once_settled(burn_in.schedule.slots, burn_in.schedule.breaker, node)
         and (burn_in.nodes[node].phase is :restarting
-          or (burn_in.nodes[node].phase is :waiting
+          or ((burn_in.nodes[node].phase is :resuming
+              or is_free_to_start_fresh(burn_in.nodes, burn_in.nodes[node]))
             and not burn_in.nodes.any(other => has_restart_coming(other))))
     }
   }
@@ -168,8 +190,13 @@ pub fn BurnIn.start_next(edit self) -> Size? {
   // No fresh start goes ahead of a restart.
   claim if result is some(node) and (old @nodes)[node].phase is :waiting {
     every other in old @nodes {
-      other.phase is not :restarting and not has_restart_coming(other)
+      other.phase is not :restarting | :resuming and not has_restart_coming(other)
     }
+  }
+
+  // A node that holds no power never takes the headroom of one that has just failed.
+  claim if result is some(node) and (old @schedule.slots)[node].load is :idle {
+    every other in old @nodes { not has_restart_coming(other) }
   }
 
   // Nothing is admitted after a failed start. Otherwise the burn-in never stalls: if no child is
@@ -205,7 +232,9 @@ pub fn BurnIn.undo_start(edit self, node: Size) {
 
   // It uses no attempt, and a node that was owed a restart still is.
   claim @nodes[node].attempts == (old @nodes)[node].attempts
-    and @nodes[node].phase == if @nodes[node].attempts.size == 0 { :waiting } else { :restarting }
+    and @nodes[node].phase is :waiting | :resuming | :restarting
+    and (@nodes[node].phase is :waiting) == (@nodes[node].attempts.size == 0)
+    and (@nodes[node].phase is :restarting) == (@nodes[node].attempts.size > @nodes[node].inherited)
 
   @nodes[node].undo_start()
   if @nodes[node].phase is :restarting {

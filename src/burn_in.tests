@@ -1,3 +1,5 @@
+import ./nodes { Attempt }
+
 const server = Profile { idle: 100, surge: 500, stress: 300, ramp: 10s }
 const rules = Rules { duration: 1m, restarts: 1, hang_after: 1h }
 
@@ -105,6 +107,54 @@ test "a node that needs a stuck child's power can hold up one that doesn't" {
   _ = rack.finish()
 }
 
+const crash = Attempt { ending: :early, ran: 0s, status: :exited(1) }
+
+// A rack whose nodes each had this many crashes in earlier runs.
+fn carried_rack(nodes: [(Profile, Int)], breaker: Watts, limits: Rules = rules) -> BurnIn {
+  servers = List.filled_by(nodes.size, at => {
+    (profile, crashes) = nodes[at]
+    Server { name: "n{at}", profile, history: History { attempts: List.filled(crashes, crash) } }
+  })
+
+  BurnIn.new(servers, breaker, limits)
+}
+
+test "a node that finished in an earlier run isn't started, and its idle draw counts" {
+  var rack = carried_rack([(server, 2), (server, 0), (server, 0)], 899)
+  expect rack.bring_up() == 1 and rack.start_next() is none and rack.schedule.predicted() == 500
+  _ = rack.finish()
+}
+
+test "restarts from an earlier run hold no power, but go ahead of a fresh start that would fit" {
+  small = Profile { ..server, surge: 150, stress: 150 }
+  var rack = carried_rack([(small, 0), (server, 1), (server, 1)], 700)
+  expect rack.schedule.reserved() == 300
+  expect rack.bring_up() == 1 and rack.start_next() is none and rack.schedule.reserved() == 500
+  rack.end_attempt(1, :exited(1))
+  expect rack.bring_up() == 2 and rack.bring_up() == 0
+  _ = rack.finish()
+}
+
+test "a restart from an earlier run doesn't take the room of a node that has just failed" {
+  flat = Profile { ..server, surge: 300 }
+  small = Profile { ..server, surge: 150, stress: 150 }
+  var rack = carried_rack([(server, 1), (flat, 1), (small, 1)], 750, Rules { ..rules, restarts: 2 })
+  expect rack.bring_up() == 0 and rack.bring_up() == 1
+  rack.end_attempt(0, :exited(1))
+  expect rack.start_next() is none and rack.schedule.reserved() == 700
+  _ = rack.finish()
+}
+
+test "if a restart from an earlier run can't be started, it holds no power and is still owed" {
+  var rack = carried_rack([(server, 0), (server, 1), (server, 1)], 5000)
+  expect rack.bring_up() == 1 and rack.start_next() == 2
+  rack.undo_start(2)
+  expect rack.schedule.reserved() == 500
+  rack.end_attempt(1, :exited(1))
+  expect rack.start_next() == 2 and rack.start_next() == 0
+  _ = rack.finish()
+}
+
 type Small = u8 where it <= 6
 type Step = start | hear(Small) | crash(Small) | wait(Small)
 
@@ -134,8 +184,9 @@ fn BurnIn.run_out(edit self) {
   }
 }
 
-test "whatever has crashed, no node is left waiting" (
+test "whatever has crashed, in this run or an earlier one, no node is left waiting" (
   shapes: [(Small, Small, Small); 4],
+  earlier_crashes: [Small; 4]?,
   spare: Small,
   steps: List<Step>,
 ) {
@@ -144,7 +195,9 @@ test "whatever has crashed, no node is left waiting" (
   })
 
   highest = profiles.map(profile => profile.peak()).max() else panic("there are four")
-  var rack = rack_of(profiles, 3 + highest + spare, Rules { ..rules, restarts: 2 })
+  crashes = earlier_crashes else [0; 4]
+  nodes = List.filled_by(4, at => (profiles[at], Int(crashes[at] % 4)))
+  var rack = carried_rack(nodes, 3 + highest + spare, Rules { ..rules, restarts: 2 })
   for step in steps { rack.take_step(step) }
   rack.run_out()
   expect rack.schedule.reserved() == 4

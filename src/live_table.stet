@@ -25,7 +25,7 @@ fn state_of(burn_in: BurnIn, node: Size) -> State {
     :running(_, _, _) => if is_ramping { :ramping } else { :stressing }
     :finishing(_, _) => :stopping
     :killing(_) => :killing
-    :restarting => :restarting
+    :restarting | :resuming => :restarting
     :passed => :passed
     :failed => :failed
     :stuck => :stuck

@@ -1,5 +1,5 @@
 import ./burn_in { Server }
-import ./nodes { Rules }
+import ./nodes { Attempt, History, Rules }
 import ./power { Profile }
 
 // Node a is under stress, b has crashed, c is in its surge and d hasn't started.
@@ -56,6 +56,24 @@ test "a node that's done shows how it ended, and only a stuck one still has powe
     b     failed  100 W     100 W       0/0  [....................]
     c     stuck   300 W     300 W       0/0  [....................]
     1 stuck, 1 failed, 1 passed
+    """
+  _ = rack.finish()
+}
+
+test "nodes from an earlier run are shown too, and one that's owed a restart has no power yet" {
+  profile = Profile { idle: 100, surge: 500, stress: 300, ramp: 0s }
+  crash = Attempt { ending: :early, ran: 0s, status: :exited(1) }
+  clean_run = Attempt { ending: :full_duration, ran: 40s, status: :exited(0) }
+  servers = [
+    Server { name: "a", profile, history: History { attempts: [crash, clean_run] } },
+    Server { name: "b", profile, history: History { attempts: [crash] } },
+  ]
+
+  rack = BurnIn.new(servers, 1200, Rules { duration: 40s, restarts: 2, hang_after: 1h })
+  expect render(rack, 80, 24)[2..].join("\n") == """
+    a     passed      100 W     100 W       1/2  [####################]
+    b     restarting  100 W     100 W       0/2  [....................]
+    1 restarting, 1 passed
     """
   _ = rack.finish()
 }

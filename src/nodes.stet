@@ -12,6 +12,7 @@ pub type Phase =
   | finishing(ran: Duration, deadline: Duration)  // It has been asked to exit.
   | killing(ran: Duration)
   | restarting
+  | resuming  // It's owed a restart from an earlier run, so it holds no power yet.
   | passed
   | failed
   | stuck  // The child outlived its kill, so the node can't be restarted.
@@ -35,7 +36,7 @@ table Stage.after_read(self) -> Stage {
 
 pub table Phase.has_child(self) -> Bool {
   :starting(_) or :running(_, _, _) or :finishing(_, _) or :killing(_) => true
-  :waiting or :restarting or :passed or :failed or :stuck              => false
+  :waiting or :restarting or :resuming or :passed or :failed or :stuck => false
 }
 
 pub type Status = exited(Int) | killed(Int) | never_exited
@@ -47,6 +48,35 @@ pub data Attempt { ending: Ending, ran: Duration, status: Status }
 pub spec fn is_clean_run(attempt: Attempt, duration: Duration) -> Bool {
   attempt.ending is :full_duration and attempt.ran >= duration and attempt.status is :exited(0)
 }
+
+// No other child follows one that passed, or one that may still be there.
+spec fn is_final(attempt: Attempt, duration: Duration) -> Bool {
+  is_clean_run(attempt, duration) or attempt.status is :never_exited
+}
+
+// All of a node that outlasts a run: its ended children, oldest first.
+pub data History { attempts: List<Attempt> = [] }
+
+pub spec fn is_possible(history: History, rules: Rules) -> Bool {
+  history.attempts.size <= rules.restarts + 1 and every at in 0..history.attempts.size - 1 {
+    not is_final(history.attempts[at], rules.duration)
+  }
+}
+
+fn Attempt.has_passed(self, rules: Rules) -> Bool {
+  @ending is :full_duration and @ran >= rules.duration and @status is :exited(0)
+}
+
+// Whether runs under these rules could have left this history.
+pub fn History.fits(self, rules: Rules) -> Bool {
+  claim result == is_possible(self, rules)
+
+  @attempts.size <= rules.restarts + 1
+    and @attempts.first_items(max(@attempts.size - 1, 0))
+      .all(attempt => not attempt.has_passed(rules) and attempt.status is not :never_exited)
+}
+
+pub fn History.is_stuck(self) -> Bool { @attempts.any(attempt => attempt.status is :never_exited) }
 
 // The most burn-in that a child can be credited with, unless it prints again.
 spec fn most_credit(phase: Phase) -> Duration {
@@ -70,9 +100,13 @@ pub type Node {
   pub readonly rules: Rules,
   pub readonly phase: Phase = :waiting,
   pub readonly attempts: List<Attempt> = [],
+  // How many of the attempts are from earlier runs.
+  pub readonly inherited: Size = 0,
 }
   // A node has passed exactly if one child ran the full duration and exited cleanly.
   claim (@phase is :passed) == @attempts.any(attempt => is_clean_run(attempt, @rules.duration))
+  claim (@phase is :stuck) == @attempts.any(attempt => attempt.status is :never_exited)
+  claim every at in 0..@attempts.size - 1 { not is_final(@attempts[at], @rules.duration) }
   claim if @phase is :finishing(ran, _) { ran >= @rules.duration }
   // A child is only asked to exit once it has been heard from after its full duration.
   claim every method {
@@ -94,17 +128,43 @@ pub type Node {
   // It gets all of its restarts and no more, and a failed node has a status for each child.
   claim match @phase {
     :waiting => @attempts.size == 0
-    :restarting => 1 <= @attempts.size <= @rules.restarts
+    :restarting | :resuming => 1 <= @attempts.size <= @rules.restarts
     :failed => @attempts.size == @rules.restarts + 1
     :passed | :stuck => 1 <= @attempts.size <= @rules.restarts + 1
     else => @attempts.size <= @rules.restarts
   }
-  claim every method { @name == old @name and @rules == old @rules }
+  // Once a child has failed in this run, its node is restarting, and so keeps its power.
+  claim @inherited <= @attempts.size and if @phase is :resuming { @attempts.size == @inherited }
+  claim every method {
+    @name == old @name and @rules == old @rules and @inherited == old @inherited
+  }
   // Only `end_attempt` records a child's end, or takes away a child that was started.
   claim every method except [end_attempt] { @attempts == old @attempts }
   claim every method except [end_attempt, undo_start] { @phase.has_child() or @phase == old @phase }
 
-pub fn Node.new(name: Str, rules: Rules) -> Node { Node { name, rules } }
+// The node carries on from its history. Its result isn't stored, but follows from its children.
+pub fn Node.new(name: Str, rules: Rules, history: History = History {}) -> Node {
+  require history.fits(rules)
+  claim result.name == name and result.rules == rules and result.history() == history
+  claim result.phase is :waiting | :resuming | :passed | :failed | :stuck
+
+  attempts = history.attempts
+  phase: Phase = match attempts.last() {
+    none => :waiting
+    some(last) if last.has_passed(rules) => :passed
+    some(last) if last.status is :never_exited => :stuck
+    some(_) => if attempts.size <= rules.restarts { :resuming } else { :failed }
+  }
+
+  Node { name, rules, phase, attempts, inherited: attempts.size }
+}
+
+pub fn Node.history(self) -> History {
+  // A run can carry on from it, whenever it's taken.
+  claim result.attempts == @attempts and is_possible(result, @rules)
+
+  History { attempts: @attempts }
+}
 
 // How many children were started after the first.
 pub fn Node.restarts(self) -> Int {
@@ -114,8 +174,8 @@ pub fn Node.restarts(self) -> Int {
   if @phase is :waiting or @phase.has_child() { @attempts.size } else { @attempts.size - 1 }
 }
 
-// The node's latest child has failed, and it may have another. The claims use this, and the code
-// uses `is_owed_restart`. Keep them apart, or one slip would change both.
+// The node's latest child has failed in this run, and it may have another. The claims use this, and
+// the code uses `is_owed_restart`. Keep them apart, or one slip would change both.
 pub spec fn has_restart_coming(node: Node) -> Bool {
   failures = match node.phase {
     :restarting => node.attempts.size
@@ -126,7 +186,7 @@ pub spec fn has_restart_coming(node: Node) -> Bool {
   failures <= node.rules.restarts
 }
 
-// True from the moment of a failure until the replacement starts.
+// True from the moment of a failure in this run until the replacement starts.
 pub fn Node.is_owed_restart(self) -> Bool {
   claim result == has_restart_coming(self)
 
@@ -134,7 +194,7 @@ pub fn Node.is_owed_restart(self) -> Bool {
 }
 
 pub fn Node.start(edit self, now: Duration) {
-  require @phase is :waiting | :restarting
+  require @phase is :waiting | :restarting | :resuming
   claim @phase == :starting(now + @rules.hang_after)
 
   @phase = :starting(now + @rules.hang_after)
@@ -143,9 +203,13 @@ pub fn Node.start(edit self, now: Duration) {
 // The child couldn't be started, so the node waits as it did before.
 pub fn Node.undo_start(edit self) {
   require @phase is :starting(_)
-  claim @phase is :waiting | :restarting
+  claim @phase is :waiting | :restarting | :resuming
+  claim (@phase is :restarting) == (@attempts.size > @inherited)
 
-  @phase = if @attempts.is_empty() { :waiting } else { :restarting }
+  @phase = match @attempts.size {
+    0 => :waiting
+    ended => if ended == @inherited { :resuming } else { :restarting }
+  }
 }
 
 // The child has just been started or asked to exit. Its time to respond counts from now, since this
@@ -234,7 +298,7 @@ pub fn Node.next_check(self) -> Duration? {
     :starting(deadline) | :finishing(_, deadline) => deadline
     :running(_, deadline, :clearing_pipe | :awaiting_output) => deadline
     :running(since, deadline, :under_way | :outlasted) => min(since + @rules.duration, deadline)
-    :waiting | :killing(_) | :restarting | :passed | :failed | :stuck => none
+    :waiting | :killing(_) | :restarting | :resuming | :passed | :failed | :stuck => none
   }
 }
 

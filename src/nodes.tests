@@ -128,3 +128,31 @@ test "a child that outlives its kill isn't replaced" {
   node.end_attempt(:never_exited, 35s)
   expect node.phase == :stuck and not node.is_owed_restart()
 }
+
+const crash = Attempt { ending: :early, ran: 3s, status: :exited(1) }
+const clean_run = Attempt { ending: :full_duration, ran: 20s, status: :exited(0) }
+const lost = Attempt { ending: :hung, ran: 15s, status: :never_exited }
+
+fn carried_on(attempts: List<Attempt>) -> Node { Node.new("a", rules, History { attempts }) }
+
+test "a node's result follows from the children that it had in earlier runs" {
+  expect carried_on([]).phase == :waiting and carried_on([crash]).phase == :resuming
+  expect carried_on([crash, clean_run]).phase == :passed
+  expect carried_on([crash, crash]).phase == :failed and carried_on([lost]).phase == :stuck
+  expect carried_on([Attempt { ..clean_run, ran: 20s - 1us }]).phase == :resuming
+}
+
+test "children from earlier runs count against the restarts" {
+  var node = carried_on([crash])
+  expect node.restarts() == 0
+  node.start(0s)
+  expect node.restarts() == 1
+  node.end_attempt(:exited(2), 1s)
+  expect node.phase == :failed
+  expect node.history().attempts.map(attempt => attempt.status) == [:exited(1), :exited(2)]
+}
+
+test "no run leaves too many children, or another after a pass or a stuck one" {
+  histories: List<List<Attempt>> = [[crash, crash, crash], [clean_run, crash], [lost, clean_run]]
+  expect not History { attempts: each(histories) }.fits(rules)
+}
