@@ -9,6 +9,7 @@ pub type Entry =
   | not_started(reason: Text)
   | surging(until: Duration)
   | hung
+  | not_saved(reason: Text)
   | ended(last_error: Text)  // with the last line that the child wrote to standard error
 
 // As in 1:02:03.4.
@@ -32,6 +33,7 @@ pub fn record(burn_in: BurnIn, position: Size, entry: Entry) {
     :started => logging.info("restart", fields + [("restart", "{node.restarts()}")])
     :not_started(reason) => logging.warn("not_started", fields + [("reason", "{reason}")])
     :surging(until) => logging.info("surge", fields + [("until", "{clock_time(until)}")])
+    :not_saved(reason) => logging.error("not_saved", fields + [("reason", "{reason}")])
     :hung => logging.warn("hang", fields)
     :ended(_) if node.phase is :passed => logging.info("passed", fields)
     :ended(last_error) => {

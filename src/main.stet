@@ -5,12 +5,14 @@ import exec
 import io
 import sockets
 import system
-import ./burn_in { BurnIn }
+import ./burn_in { BurnIn, Server }
 import ./faults { Fault }
 import ./nodes { Node, Rules }
 import ./power { Watts }
 import ./programs { Program }
 import ./rack_file { InvalidRack }
+import ./record { Mismatch, Record, Unusable }
+import ./record_file { RecordFile }
 import ./report
 import ./runner { Runner }
 import ./simulated_node
@@ -46,6 +48,7 @@ data Run {
   restarts: Size = 2,        // how often a failed node is restarted
   hang_after: Period = 30s,  // how long a child may be silent, or take to exit
   stress: cli.Setting?,      // a stress program to run in place of the simulated nodes
+  record: cli.File?,         // where to save the results, and carry on from if it exists
 }
 
 data Stress {
@@ -61,6 +64,7 @@ Run is cli.Cli {
   duration as "--duration TIME"
   hang_after as "--hang-after TIME"
   stress as "--stress PROGRAM"
+  record as "--record FILE"
 }
 
 type Period = Duration where it > 0s, "has to be above zero"
@@ -84,8 +88,53 @@ fn prepare(file: cli.File, options: Run) -> Runner {
     program = :external(chosen)
   }
 
-  Run { breaker, duration, restarts, hang_after, stress: _ } = options
-  burn_in = BurnIn.new(rack.servers, breaker, Rules { duration, restarts, hang_after }) catch e {
+  Run { breaker, duration, restarts, hang_after, stress: _, record: _ } = options
+  rules = Rules { duration, restarts, hang_after }
+  kept_in = options.record else return Runner.new(plan(rack.servers, breaker, rules), program)
+  prepare_with_record(kept_in.path(), rack.servers, breaker, rules, program) catch e {
+    fail match e {
+      Refusal(refusal) => refusal
+      io.Error(failure) => Refusal { message: file_problem(failure) }
+      Unusable(why) => Refusal { message: "{kept_in.text()}: {why.message}" }
+      Mismatch(why) => Refusal { message: "{kept_in.text()}: {why.message()}" }
+    }
+  }
+}
+
+fn prepare_with_record(
+  path: Path,
+  rack: [Server],
+  breaker: Watts,
+  rules: Rules,
+  program: Program,
+) -> Runner {
+  var file = record_file.open(path)
+  servers = match file.last_saved() {
+    some(saved) => saved.carry_on(rack, rules, program.as_typed())
+    none => copy rack
+  }
+
+  // This save comes after every other refusal, and before any child starts.
+  burn_in = plan(servers, breaker, rules)
+  file.save_or_undo(Record.of(burn_in.nodes, program.as_typed())) catch e {
+    _ = burn_in.finish()
+    fail e
+  }
+
+  Runner.new(take burn_in, program, take file)
+}
+
+fn file_problem(failure: io.Error) -> Text {
+  // A record that was missing only exists by its first save if another run has created it.
+  if failure.reason is :busy | :exists {
+    "{failure.path}: another run is using it"
+  } else {
+    failure.unquoted()
+  }
+}
+
+fn plan(servers: [Server], breaker: Watts, rules: Rules) -> BurnIn {
+  BurnIn.new(servers, breaker, rules) catch e {
     fail Refusal {
       message: match e {
         :too_much_at_idle => "the rack draws over {breaker} W when it's idle"
@@ -93,8 +142,6 @@ fn prepare(file: cli.File, options: Run) -> Runner {
       },
     }
   }
-
-  Runner.new(take burn_in, program)
 }
 
 fn run(file: cli.File, options: Run) -> u8 {
@@ -116,11 +163,15 @@ fn run(file: cli.File, options: Run) -> u8 {
 
   (_, received) =
     sockets.until_signal([:int, :term, :hup], shutdown_grace, () => orchestrator.run())
+  var unsaved: io.Error? = none
+  orchestrator.save() catch e { unsaved = e }
   results = orchestrator.finish()
+  if unsaved is some(e) { _ = io.report(3, "burn-in: the record wasn't saved: {e}") }
   io.write_stdout(report.final_list(results)) catch e {
     return io.report(3, "burn-in: the final list was lost: {e}")
   }
 
+  if unsaved is not none { return 3 }
   if received is some(signal) { Signals.exit_with_signal(signal) }
   if report.count(results, :passed) == results.size { 0 } else { 1 }
 }

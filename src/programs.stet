@@ -8,6 +8,10 @@ pub type Program =
   | simulated(faults: List<List<Fault>>)  // Another copy of this program, with the rack's faults.
   | external(cli.Setting)
 
+pub fn Program.as_typed(self) -> Text? {
+  if self is :external(program) { program.text() } else { none }
+}
+
 // The command for the next child of `node`, which is at `position` in the rack.
 pub fn Program.command(self, position: Size, node: Node) -> Command {
   name = any_argument(node.name)

@@ -1,6 +1,7 @@
 // What's kept of a burn-in from one run to the next, and how it's written as bytes.
 import bytes { Bytes }
 import crc
+import ./burn_in { Server }
 import ./nodes { History, Node, Rules }
 
 pub data Entry { name: Text, history: History }
@@ -19,6 +20,23 @@ Record is Bytes { is_saved = true }
 pub table Unusable | message: Str {
   not_a_record     | "it isn't a record"
   damaged          | "it's damaged or cut short"
+}
+
+// Why a run can't carry on from a record. The first three have the record's value.
+pub type Mismatch =
+  | duration(Duration)
+  | restarts(Size)
+  | program(Text?)
+  | missing(node: Text)
+  | stuck(node: Text)
+
+pub table Mismatch.message(self) -> Text {
+  :duration(saved)      => "it was made with --duration {saved}"
+  :restarts(saved)      => "it was made with --restarts {saved}"
+  :program(some(saved)) => "it was made with --stress {saved}"
+  :program(none)        => "it was made with simulated nodes, and no --stress"
+  :missing(node)        => "{node} isn't in the rack file, and may still draw power (give a removed node 0 W)"
+  :stuck(node)          => "a child of {node} outlived its kill, and may still be running"
 }
 
 // The heading is followed by a checksum of the rest.
@@ -43,6 +61,51 @@ pub fn Record.nodes(self) -> List<Node> {
   }
 
   @entries.map(entry => Node.new(entry.name, @rules, entry.history))
+}
+
+// Gives each server in the rack file its history, matching them by name.
+pub fn Record.carry_on(self, servers: [Server], rules: Rules, program: Text?) -> List<Server> {
+  claim succeeds
+    == (rules.duration == @rules.duration
+      and rules.restarts == @rules.restarts
+      and program == @program
+      and every entry in @entries {
+        servers.any(server => server.name == entry.name) and not entry.history.is_stuck()
+      })
+
+  // The rack is the file's, and no node gets a history but its own.
+  claim if succeeds {
+    result.size == servers.size and every at, server in result {
+      server.name == servers[at].name
+        and server.profile == servers[at].profile
+        and server.history == @history_of(server.name)
+    }
+  }
+
+  if rules.duration != @rules.duration { fail Mismatch.duration(@rules.duration) }
+  if rules.restarts != @rules.restarts { fail Mismatch.restarts(@rules.restarts) }
+  if program != @program { fail Mismatch.program(@program) }
+  for entry in @entries {
+    if not servers.any(server => server.name == entry.name) { fail Mismatch.missing(entry.name) }
+    if entry.history.is_stuck() { fail Mismatch.stuck(entry.name) }
+  }
+
+  servers.map(server => Server { ..server, history: @history_of(server.name) })
+}
+
+// A node that isn't in the record has none.
+fn Record.history_of(self, name: Str) -> History {
+  claim if @entries.any(entry => entry.name == name) {
+    @entries.any(entry => entry.name == name and entry.history == result)
+  } else {
+    result == History {}
+  }
+
+  if @entries.first_where(entry => entry.name == name) is some(entry) {
+    entry.history
+  } else {
+    History {}
+  }
 }
 
 pub fn Record.encode(self) -> List<u8> {

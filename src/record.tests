@@ -1,4 +1,5 @@
 import ./nodes { Attempt }
+import ./power { Profile }
 
 const rules = Rules { duration: 20s, restarts: 1, hang_after: 15s }
 const crash = Attempt { ending: :early, ran: 3s, status: :exited(1) }
@@ -43,6 +44,22 @@ test "a record with any bit changed is refused" {
       expect decode(changed) fails e and e == reason
     }
   }
+}
+
+fn rack_of(names: [Str]) -> List<Server> {
+  names.map(name => Server { name, profile: Profile { idle: 1, surge: 3, stress: 2, ramp: 1s } })
+}
+
+test "nodes are matched by name, and a new one has no history" {
+  rack = rack_of(["d", "new", "c", "b", "a"])
+  servers = sample().carry_on(rack, Rules { ..rules, hang_after: 1h }, "./burn")
+  expect servers.map(server => server.history.attempts)
+    == [[], [], [crash, crash], [crash], [crash, clean_run]]
+}
+
+test "a node whose child outlived its kill stops the run from carrying on" {
+  stuck = record_of([("a", [Attempt { ..crash, status: :never_exited }])])
+  expect stuck.carry_on(rack_of(["a"]), rules, none) fails :stuck("a")
 }
 
 data Forged is Bytes { rules: Rules, program: Text?, entries: List<Entry> }

@@ -7,10 +7,13 @@ import ./display { Display }
 import ./journal
 import ./nodes { Node, Status, has_missed_deadline }
 import ./programs { Program }
+import ./record { Record }
+import ./record_file { RecordFile }
 
 pub type Runner {
   burn_in: BurnIn,
   program: Program,
+  record: RecordFile?,
   display: Display,
   began: MonotonicTime,
   // They get no input, so they need no room to queue it.
@@ -26,8 +29,23 @@ const kept_error_bytes = 200
 // outside its tree keeps it open.
 const stop_options = exec.StopOptions { read_after: 200ms }
 
-pub fn Runner.new(take burn_in: BurnIn, program: Program) -> Runner {
-  Runner { burn_in: take burn_in, program, display: Display.new(), began: Clock.monotonic() }
+pub fn Runner.new(
+  take burn_in: BurnIn,
+  program: Program,
+  take record: RecordFile? = none,
+) -> Runner {
+  Runner {
+    burn_in: take burn_in,
+    program,
+    record: take record,
+    display: Display.new(),
+    began: Clock.monotonic(),
+  }
+}
+
+// Saves every node's history, if the run has a record.
+pub fn Runner.save(edit self) {
+  if edit @record is some(file) { file.save(Record.of(@burn_in.nodes, @program.as_typed())) }
 }
 
 // Kills any children that are left, and returns what became of each node.
@@ -230,7 +248,12 @@ fn status_of(run: exec.RunResult) -> Status {
 }
 
 fn Runner.end_attempt(edit self, node: Size, status: Status) {
+  // Each child's end is saved before it's logged.
+  claim before Runner.save(_) { BurnIn.end_attempt called }
+  claim before Runner.log(_, _, _) { Runner.save called }
+
   @burn_in.end_attempt(node, status)
+  @save() catch e { @log(node, :not_saved(e.unquoted())) }
   errors = (@errors.swap_remove(node) else []).utf8_lossy()
   @log(node, :ended(errors.trim().lines().last() else ""))
 }

@@ -1,0 +1,193 @@
+// These tests run the real main with --record, on a simulated machine.
+import exec { Script }
+import unix
+import server/scenarios {
+  HostProcess, main_host, read_file_bytes, run_command, set_disk_fault, start_command, wait,
+  write_file,
+}
+import ./main as tool
+
+with scenarios
+
+const header = "name,idle,surge,stress,ramp,faults\n"
+const web = "web,100,500,300,2s,\n"
+const cache = "cache,100,500,300,2s,crash@3s\n"
+const db = "db,100,500,300,2s,hang@1s crash@2s crash@9s\n"
+
+// On this breaker, the nodes run one at a time.
+const command = "run rack.csv --breaker 700 --duration 10s --hang-after 4s --record rec"
+
+const whole_run = """
+  NODE   RESULT  RESTARTS  CHILDREN
+  web    passed         0  ran the full duration: exit code 0
+  cache  passed         1  ended early after 3s: exit code 1
+                           ran the full duration: exit code 0
+  db     failed         2  hung after 5s: signal 9
+                           ended early after 2s: exit code 1
+                           ended early after 9s: exit code 1
+  2 passed, 1 failed
+
+  """
+
+fn with_tool(scene: fn()) {
+  files: [(Str, [u8])] = [("rack.csv", header + web + cache + db)]
+  scenarios.run(tool.main, autostart: false, files: files, other_programs: _ => tool.main(), scene)
+}
+
+// The nodes whose children have been started so far, in order.
+fn starts() -> Text { Exec.calls.map(words => words[words.size - 1]).join(" ") }
+
+fn stop_at(time: Duration, signal: unix.SignalKind, arguments: Str = command) -> HostProcess {
+  process = start_command(arguments)
+  wait(time)
+  process.signal(signal)
+  expect process.wait_for_exit(1s) == 128 + signal.number
+  process
+}
+
+test "a finished run isn't run again, and ends as it did" {
+  with_tool(() => {
+    for _ in 0..2 {
+      result = run_command(command)
+      expect result.exit_code == 1 and result.stdout == whole_run
+      expect starts() == "web cache cache db db db"
+    }
+  })
+}
+
+test "a run carries on with the next attempt and its fault, ahead of a new node" {
+  with_tool(() => {
+    _ = stop_at(33s, :kill)
+    expect starts() == "web cache cache db db db"
+    write_file("rack.csv", header + "new,100,600,300,2s,\n" + db + cache + web)
+    result = run_command("run rack.csv --breaker 900 --duration 10000ms --record rec")
+    expect starts() == "web cache cache db db db db new"
+    expect result.exit_code == 1 and result.stdout == """
+      NODE   RESULT  RESTARTS  CHILDREN
+      new    passed         0  ran the full duration: exit code 0
+      db     failed         2  hung after 5s: signal 9
+                               ended early after 2s: exit code 1
+                               ended early after 9s: exit code 1
+      cache  passed         1  ended early after 3s: exit code 1
+                               ran the full duration: exit code 0
+      web    passed         0  ran the full duration: exit code 0
+      3 passed, 1 failed
+
+      """
+    expect result.stderr.starts_with(
+      `info: restart at="0:00:00.0" node="db" rack_watts=800 restart=2`
+    )
+  })
+}
+
+// Expects the run to be refused, with nothing started and the record as it was.
+fn expect_refusal(arguments: Str, cause: Str) {
+  before = (starts(), read_file_bytes("rec"))
+  result = run_command(arguments)
+  expect result.exit_code == 2 and result.stdout == "" and result.stderr.contains(cause)
+  expect (starts(), read_file_bytes("rec")) == before
+}
+
+table Differing | options: Str                                 | cause: Str {
+  breaker       | "--breaker 699 --duration 10s"               | "would take the rack over 699 W"
+  duration      | "--breaker 700 --duration 11s"               | "made with --duration 10s"
+  restarts      | "--breaker 700 --duration 10s --restarts 3"  | "made with --restarts 2"
+  program       | "--breaker 700 --duration 10s --stress burn" | "no --stress"
+}
+
+test "a run is refused if its options don't go with the record" {
+  differing = each(Differing.all)
+  with_tool(() => {
+    Exec.register("burn", Script {})
+    _ = stop_at(15s, :int)
+    expect_refusal("run rack.csv {differing.options} --record rec", differing.cause)
+  })
+}
+
+test "the stress program is compared as it was typed" {
+  with_tool(() => {
+    for name in ["burn", "./burn"] { Exec.register(name, Script {}) }
+    expect run_command("{command} --stress burn").exit_code == 1
+    expect_refusal("{command} --stress ./burn", "made with --stress burn")
+    expect_refusal(command, "made with --stress burn")
+  })
+}
+
+test "a rack that's refused gets no record" {
+  with_tool(() => expect_refusal("run rack.csv --breaker 1 --duration 1s --record rec", "idle"))
+}
+
+test "a recorded node has to stay in the rack file, even if it never started, but can have 0 W" {
+  with_tool(() => {
+    _ = stop_at(1s, :int)
+    write_file("rack.csv", header + web + cache)
+    expect_refusal(command, "db isn't in the rack file")
+    write_file("rack.csv", header + web + cache + "db,0,0,0,0s,\n")
+    expect run_command(command).exit_code == 0
+  })
+}
+
+test "a file that's cut short or isn't a record is refused" {
+  with_tool(() => {
+    _ = stop_at(15s, :int)
+    whole = read_file_bytes("rec") else panic("it was saved")
+    for size in [0, 5, whole.size - 1] {
+      write_file("rec", whole[..size])
+      expect_refusal(command, "rec: it's damaged or cut short")
+    }
+
+    write_file("rec", header)
+    expect_refusal(command, "rec: it isn't a record")
+  })
+}
+
+test "a record that can't be written is refused, even if there's nothing left to run" {
+  with_tool(() => {
+    if each(true, false) { _ = run_command(command) }
+    set_disk_fault(each(:full, :error))
+    expect_refusal(command, "rec: ")
+  })
+}
+
+test "a second run is refused while the first is using the record" {
+  with_tool(() => {
+    first = start_command(command)
+    wait(each(500ms, 14500ms))
+    expect_refusal(command, "rec: another run is using it")
+    expect first.wait_for_exit(1h) == 1 and first.stdout() == whole_run
+  })
+}
+
+test "a save that fails is logged, and the next child's end makes up for it" {
+  with_tool(() => {
+    process = start_command(command)
+    wait(1s)
+    set_disk_fault(:full)
+    wait(11500ms)
+    expect process.stderr().contains("error: not_saved") and process.stderr().contains("passed")
+    set_disk_fault(:ok)
+    wait(3s)
+    process.signal(:kill)
+    expect process.wait_for_exit(1s) == 137 and run_command(command).stdout == whole_run
+    expect starts() == "web cache cache cache db db db"
+  })
+}
+
+test "the end of the run tries the save again, and exits with 3 if that fails" {
+  is_mended = each(true, false)
+  with_tool(() => {
+    process = start_command(command)
+    wait(1s)
+    set_disk_fault(:full)
+    wait(11500ms)
+    if is_mended { set_disk_fault(:ok) }
+    process.signal(:int)
+    expect process.wait_for_exit(1s) == if is_mended { 130 } else { 3 }
+    expect process.stdout().ends_with("1 passed, 0 failed, 2 unfinished\n")
+    expect process.stderr().contains("the record wasn't saved") == not is_mended
+
+    set_disk_fault(:ok)
+    expect run_command(command).stdout == whole_run
+    expect starts().count("web") == if is_mended { 1 } else { 2 }
+  })
+}
