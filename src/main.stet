@@ -1,4 +1,5 @@
 // burn-in run RACK --breaker WATTS --duration TIME [OPTIONS]
+// burn-in report FILE
 // burn-in stress NODE [OPTIONS]
 import cli
 import exec
@@ -40,6 +41,7 @@ claim never uses Node.undo_start except [BurnIn.undo_start]
 // Burns in a simulated rack of servers without tripping its breaker.
 type Action =
   | run(rack: cli.File, Run)    // burn in every node that a CSV file lists
+  | report(file: cli.File)      // print the final list from a record, as it was last saved
   | stress(node: Text, Stress)  // play one simulated node, as `run` has each child do
 
 data Run {
@@ -157,22 +159,55 @@ fn run(file: cli.File, options: Run) -> u8 {
     any Runner.finish returned results { results.all(node => node.phase is :passed) }
   }
 
-  var orchestrator = prepare(file, options) catch refusal {
-    return io.report(2, "burn-in: {system.unquoted_line(refusal.message)}")
-  }
-
+  var orchestrator = prepare(file, options) catch refusal { return refuse(refusal.message) }
   (_, received) =
     sockets.until_signal([:int, :term, :hup], shutdown_grace, () => orchestrator.run())
   var unsaved: io.Error? = none
   orchestrator.save() catch e { unsaved = e }
   results = orchestrator.finish()
   if unsaved is some(e) { _ = io.report(3, "burn-in: the record wasn't saved: {e}") }
-  io.write_stdout(report.final_list(results)) catch e {
-    return io.report(3, "burn-in: the final list was lost: {e}")
+  if not print_list(results) or unsaved is not none { return 3 }
+  if received is some(signal) { Signals.exit_with_signal(signal) }
+  exit_code(results)
+}
+
+fn show_record(file: cli.File) -> u8 {
+  claim never uses files except [files.read]
+  claim never uses programs
+
+  // The list is of all the saved nodes, and the exit code is only 0 if every one has passed.
+  claim after Record.nodes returned results {
+    any report.final_list(listed) returned _ { listed == results }
   }
 
-  if unsaved is not none { return 3 }
-  if received is some(signal) { Signals.exit_with_signal(signal) }
+  claim if result == 0 {
+    any Record.nodes returned results { results.all(node => node.phase is :passed) }
+  }
+
+  saved = record_file.read(file.path()) catch e {
+    return refuse(match e {
+      io.Error(failure) => failure.unquoted()
+      Unusable(why) => "{file.text()}: {why.message}"
+    })
+  }
+
+  results = saved.nodes()
+  if print_list(results) { exit_code(results) } else { 3 }
+}
+
+fn refuse(message: Str) -> u8 { io.report(2, "burn-in: {system.unquoted_line(message)}") }
+
+// Returns false if the list was lost.
+fn print_list(results: [Node]) -> Bool {
+  io.write_stdout(report.final_list(results)) catch e {
+    _ = io.report(3, "burn-in: the final list was lost: {e}")
+    return false
+  }
+
+  true
+}
+
+fn exit_code(results: [Node]) -> u8 {
   if report.count(results, :passed) == results.size { 0 } else { 1 }
 }
 
@@ -180,6 +215,7 @@ fn main() -> u8 {
   action = cli.read<Action>("burn-in") catch e { return cli.report(e) }
   match action {
     :run(file, options) => run(file, options)
+    :report(file) => show_record(file)
     :stress(node, options) => simulated_node.stress(node, options.heartbeat, options.fault)
   }
 }

@@ -2,8 +2,8 @@
 import exec { Script }
 import unix
 import server/scenarios {
-  HostProcess, main_host, read_file_bytes, run_command, set_disk_fault, start_command, wait,
-  write_file,
+  CommandResult, HostProcess, main_host, read_file_bytes, run_command, set_disk_fault,
+  start_command, wait, write_file,
 }
 import ./main as tool
 
@@ -80,7 +80,39 @@ test "a run carries on with the next attempt and its fault, ahead of a new node"
   })
 }
 
-// Expects the run to be refused, with nothing started and the record as it was.
+test "report prints the list as it was last saved, during a run and after it" {
+  with_tool(() => {
+    process = start_command(command)
+    wait(1s)
+    expect run_command("report rec").stdout.ends_with("0 passed, 0 failed, 3 unfinished\n")
+    wait(15s)
+    expect run_command("report rec") == CommandResult {
+      exit_code: 1,
+      stdout: """
+        NODE   RESULT      RESTARTS  CHILDREN
+        web    passed             0  ran the full duration: exit code 0
+        cache  unfinished         0  ended early after 3s: exit code 1
+        db     unfinished         0
+        1 passed, 0 failed, 2 unfinished
+
+        """,
+    }
+
+    expect process.wait_for_exit(1h) == 1
+    expect run_command("report rec") == CommandResult { exit_code: 1, stdout: whole_run }
+  })
+}
+
+test "report exits with 0 if every node passed, and with 2 if there's no record" {
+  with_tool(() => {
+    expect_refusal("report rec", "rec: no such file")
+    expect_refusal("report rack.csv", "rack.csv: it isn't a record")
+    result = run_command("{command} --restarts 3")
+    expect run_command("report rec") == CommandResult { exit_code: 0, stdout: result.stdout }
+  })
+}
+
+// Expects the command to be refused, with nothing started and the record as it was.
 fn expect_refusal(arguments: Str, cause: Str) {
   before = (starts(), read_file_bytes("rec"))
   result = run_command(arguments)
@@ -134,6 +166,7 @@ test "a file that's cut short or isn't a record is refused" {
     for size in [0, 5, whole.size - 1] {
       write_file("rec", whole[..size])
       expect_refusal(command, "rec: it's damaged or cut short")
+      expect_refusal("report rec", "rec: it's damaged or cut short")
     }
 
     write_file("rec", header)
