@@ -68,6 +68,7 @@ pub type BurnIn {
         @schedule.slots[node].profile == (old @schedule.slots)[node].profile
           and @nodes[node].name == (old @nodes)[node].name
           and @nodes[node].rules == (old @nodes)[node].rules
+          and @nodes[node].before_retest == (old @nodes)[node].before_retest
           and (old @nodes)[node].attempts.is_prefix_of(@nodes[node].attempts)
       }
   }

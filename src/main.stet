@@ -51,6 +51,13 @@ data Run {
   hang_after: Period = 30s,  // how long a child may be silent, or take to exit
   stress: cli.Setting?,      // a stress program to run in place of the simulated nodes
   record: cli.File?,         // where to save the results, and carry on from if it exists
+  retest: List<Text> = [],   // start this node afresh, whatever its result in the record
+}
+  where retest.is_empty() or record is not none,
+    "--retest needs an existing record, named by --record"
+
+fn Run.rules(self) -> Rules {
+  Rules { duration: @duration, restarts: @restarts, hang_after: @hang_after }
 }
 
 data Stress {
@@ -67,6 +74,7 @@ Run is cli.Cli {
   hang_after as "--hang-after TIME"
   stress as "--stress PROGRAM"
   record as "--record FILE"
+  retest as "--retest NODE"
 }
 
 type Period = Duration where it > 0s, "has to be above zero"
@@ -90,10 +98,13 @@ fn prepare(file: cli.File, options: Run) -> Runner {
     program = :external(chosen)
   }
 
-  Run { breaker, duration, restarts, hang_after, stress: _, record: _ } = options
-  rules = Rules { duration, restarts, hang_after }
-  kept_in = options.record else return Runner.new(plan(rack.servers, breaker, rules), program)
-  prepare_with_record(kept_in.path(), rack.servers, breaker, rules, program) catch e {
+  if options.retest.first_where(name => not rack.servers.any(server => server.name == name))
+      is some(name) {
+    fail Refusal { message: "--retest {name}: it isn't in {file.text()}" }
+  }
+
+  kept_in = options.record else return Runner.new(plan(rack.servers, options), program)
+  prepare_with_record(kept_in.path(), rack.servers, options, program) catch e {
     fail match e {
       Refusal(refusal) => refusal
       io.Error(failure) => Refusal { message: file_problem(failure) }
@@ -103,21 +114,18 @@ fn prepare(file: cli.File, options: Run) -> Runner {
   }
 }
 
-fn prepare_with_record(
-  path: Path,
-  rack: [Server],
-  breaker: Watts,
-  rules: Rules,
-  program: Program,
-) -> Runner {
+fn prepare_with_record(path: Path, rack: [Server], options: Run, program: Program) -> Runner {
   var file = record_file.open(path)
   servers = match file.last_saved() {
-    some(saved) => saved.carry_on(rack, rules, program.as_typed())
-    none => copy rack
+    some(saved) => saved.carry_on(rack, options.rules(), program.as_typed(), options.retest)
+    none if options.retest.is_empty() => copy rack
+    none => fail Refusal {
+      message: "--retest needs an existing record, and there's no {path.display()}",
+    }
   }
 
   // This save comes after every other refusal, and before any child starts.
-  burn_in = plan(servers, breaker, rules)
+  burn_in = plan(servers, options)
   file.save_or_undo(Record.of(burn_in.nodes, program.as_typed())) catch e {
     _ = burn_in.finish()
     fail e
@@ -135,8 +143,9 @@ fn file_problem(failure: io.Error) -> Text {
   }
 }
 
-fn plan(servers: [Server], breaker: Watts, rules: Rules) -> BurnIn {
-  BurnIn.new(servers, breaker, rules) catch e {
+fn plan(servers: [Server], options: Run) -> BurnIn {
+  breaker = options.breaker
+  BurnIn.new(servers, breaker, options.rules()) catch e {
     fail Refusal {
       message: match e {
         :too_much_at_idle => "the rack draws over {breaker} W when it's idle"

@@ -54,8 +54,11 @@ spec fn is_final(attempt: Attempt, duration: Duration) -> Bool {
   is_clean_run(attempt, duration) or attempt.status is :never_exited
 }
 
-// All of a node that outlasts a run: its ended children, oldest first.
-pub data History { attempts: List<Attempt> = [] }
+// All of a node that outlasts a run: its ended children, oldest first. Only those since its latest
+// retest count toward its result and restarts.
+pub data History { before_retest: List<Attempt> = [], attempts: List<Attempt> = [] }
+
+pub fn History.retested(self) -> History { History { before_retest: @before_retest + @attempts } }
 
 pub spec fn is_possible(history: History, rules: Rules) -> Bool {
   history.attempts.size <= rules.restarts + 1 and every at in 0..history.attempts.size - 1 {
@@ -99,6 +102,7 @@ pub type Node {
   pub readonly name: Text,
   pub readonly rules: Rules,
   pub readonly phase: Phase = :waiting,
+  pub readonly before_retest: List<Attempt> = [],
   pub readonly attempts: List<Attempt> = [],
   // How many of the attempts are from earlier runs.
   pub readonly inherited: Size = 0,
@@ -138,6 +142,7 @@ pub type Node {
   claim every method {
     @name == old @name and @rules == old @rules and @inherited == old @inherited
   }
+  claim every method { @before_retest == old @before_retest }
   // Only `end_attempt` records a child's end, or takes away a child that was started.
   claim every method except [end_attempt] { @attempts == old @attempts }
   claim every method except [end_attempt, undo_start] { @phase.has_child() or @phase == old @phase }
@@ -148,7 +153,7 @@ pub fn Node.new(name: Str, rules: Rules, history: History = History {}) -> Node 
   claim result.name == name and result.rules == rules and result.history() == history
   claim result.phase is :waiting | :resuming | :passed | :failed | :stuck
 
-  attempts = history.attempts
+  History { before_retest, attempts } = history
   phase: Phase = match attempts.last() {
     none => :waiting
     some(last) if last.has_passed(rules) => :passed
@@ -156,14 +161,15 @@ pub fn Node.new(name: Str, rules: Rules, history: History = History {}) -> Node 
     some(_) => if attempts.size <= rules.restarts { :resuming } else { :failed }
   }
 
-  Node { name, rules, phase, attempts, inherited: attempts.size }
+  Node { name, rules, phase, before_retest, attempts, inherited: attempts.size }
 }
 
 pub fn Node.history(self) -> History {
   // A run can carry on from it, whenever it's taken.
-  claim result.attempts == @attempts and is_possible(result, @rules)
+  claim is_possible(result, @rules)
+  claim result.before_retest == @before_retest and result.attempts == @attempts
 
-  History { attempts: @attempts }
+  History { before_retest: @before_retest, attempts: @attempts }
 }
 
 // How many children were started after the first.

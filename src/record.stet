@@ -36,7 +36,7 @@ pub table Mismatch.message(self) -> Text {
   :program(some(saved)) => "it was made with --stress {saved}"
   :program(none)        => "it was made with simulated nodes, and no --stress"
   :missing(node)        => "{node} isn't in the rack file, and may still draw power (give a removed node 0 W)"
-  :stuck(node)          => "a child of {node} outlived its kill, and may still be running"
+  :stuck(node)          => "a child of {node} outlived its kill, so once it's gone, use --retest {node}"
 }
 
 // The heading is followed by a checksum of the rest.
@@ -63,14 +63,28 @@ pub fn Record.nodes(self) -> List<Node> {
   @entries.map(entry => Node.new(entry.name, @rules, entry.history))
 }
 
-// Gives each server in the rack file its history, matching them by name.
-pub fn Record.carry_on(self, servers: [Server], rules: Rules, program: Text?) -> List<Server> {
+// Every child is kept, once and in order, and they stop counting exactly if the node is retested.
+spec fn follows_from(saved: History, next: History, is_retested: Bool) -> Bool {
+  if not is_retested { return next == saved }
+  next.attempts.size == 0 and next.before_retest == saved.before_retest + saved.attempts
+}
+
+// Gives each server in the rack file its history, matching them by name. Those named in `retests`
+// start afresh.
+pub fn Record.carry_on(
+  self,
+  servers: [Server],
+  rules: Rules,
+  program: Text?,
+  retests: [Text],
+) -> List<Server> {
   claim succeeds
     == (rules.duration == @rules.duration
       and rules.restarts == @rules.restarts
       and program == @program
       and every entry in @entries {
-        servers.any(server => server.name == entry.name) and not entry.history.is_stuck()
+        servers.any(server => server.name == entry.name)
+          and (retests.has(entry.name) or not entry.history.is_stuck())
       })
 
   // The rack is the file's, and no node gets a history but its own.
@@ -78,7 +92,7 @@ pub fn Record.carry_on(self, servers: [Server], rules: Rules, program: Text?) ->
     result.size == servers.size and every at, server in result {
       server.name == servers[at].name
         and server.profile == servers[at].profile
-        and server.history == @history_of(server.name)
+        and follows_from(@history_of(server.name), server.history, retests.has(server.name))
     }
   }
 
@@ -87,10 +101,16 @@ pub fn Record.carry_on(self, servers: [Server], rules: Rules, program: Text?) ->
   if program != @program { fail Mismatch.program(@program) }
   for entry in @entries {
     if not servers.any(server => server.name == entry.name) { fail Mismatch.missing(entry.name) }
-    if entry.history.is_stuck() { fail Mismatch.stuck(entry.name) }
+    if entry.history.is_stuck() and not retests.has(entry.name) { fail Mismatch.stuck(entry.name) }
   }
 
-  servers.map(server => Server { ..server, history: @history_of(server.name) })
+  servers.map(server => {
+    history = @history_of(server.name)
+    Server {
+      ..server,
+      history: if retests.has(server.name) { history.retested() } else { history },
+    }
+  })
 }
 
 // A node that isn't in the record has none.

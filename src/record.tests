@@ -52,14 +52,17 @@ fn rack_of(names: [Str]) -> List<Server> {
 
 test "nodes are matched by name, and a new one has no history" {
   rack = rack_of(["d", "new", "c", "b", "a"])
-  servers = sample().carry_on(rack, Rules { ..rules, hang_after: 1h }, "./burn")
+  servers = sample().carry_on(rack, Rules { ..rules, hang_after: 1h }, "./burn", [])
   expect servers.map(server => server.history.attempts)
     == [[], [], [crash, crash], [crash], [crash, clean_run]]
 }
 
-test "a node whose child outlived its kill stops the run from carrying on" {
+test "a node whose child outlived its kill has to be retested" {
   stuck = record_of([("a", [Attempt { ..crash, status: :never_exited }])])
-  expect stuck.carry_on(rack_of(["a"]), rules, none) fails :stuck("a")
+  rack = rack_of(["a", "b"])
+  expect stuck.carry_on(rack, rules, none, ["b"]) fails :stuck("a")
+  expect stuck.carry_on(rack, rules, none, ["a"])[0].history
+    == History { before_retest: stuck.entries[0].history.attempts }
 }
 
 data Forged is Bytes { rules: Rules, program: Text?, entries: List<Entry> }

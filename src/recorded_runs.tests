@@ -224,3 +224,49 @@ test "the end of the run tries the save again, and exits with 3 if that fails" {
     expect starts().count("web") == if is_mended { 1 } else { 2 }
   })
 }
+
+test "a retest is saved before any child starts, so an interrupted one is unfinished" {
+  with_tool(() => {
+    _ = run_command(command)
+    _ = stop_at(1s, each(:int, :kill), "{command} --retest web --retest cache --retest web")
+    expect run_command("report rec").stdout.lines()[1..4] == [
+      "web    unfinished         0  before retest: ran the full duration: exit code 0",
+      "cache  unfinished         0  before retest: ended early after 3s: exit code 1",
+      "                             before retest: ran the full duration: exit code 0",
+    ]
+
+    // It's carried on without --retest, and the faults begin again with the attempts.
+    expect run_command(command).stdout.lines()[1..7] == [
+      "web    passed         0  before retest: ran the full duration: exit code 0",
+      "                         ran the full duration: exit code 0",
+      "cache  passed         1  before retest: ended early after 3s: exit code 1",
+      "                         before retest: ran the full duration: exit code 0",
+      "                         ended early after 3s: exit code 1",
+      "                         ran the full duration: exit code 0",
+    ]
+  })
+}
+
+test "a retest needs an existing record, and a node that's in the rack file" {
+  with_tool(() => {
+    expect_refusal("run rack.csv --breaker 700 --duration 10s --retest web", "--record")
+    expect_refusal("{command} --retest web", "--retest needs an existing record")
+    _ = run_command(command)
+    expect_refusal("{command} --retest web --retest wbe", "--retest wbe: it isn't in rack.csv")
+    expect_refusal("{command} --retest web --restarts 1", "--restarts 2")
+  })
+}
+
+test "of two retests at once, neither loses the other's results" {
+  with_tool(() => {
+    Exec.register("burn", Script { code: 4 })
+    run = "{command} --restarts 0 --stress burn"
+    _ = run_command(run)
+    scenarios.check_concurrent(
+      "{run} --retest web",
+      "{run} --retest db",
+      reads: ["report rec"],
+      busy: ["another run"],
+    )
+  })
+}

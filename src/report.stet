@@ -51,22 +51,27 @@ pub fn describe(attempt: Attempt) -> Text {
 // A node's part of the final list.
 fn rows_of(node: Node) -> List<List<Text>> {
   // It begins with the node's name, result and number of restarts.
-  claim result.size == max(node.attempts.size, 1)
+  claim result.size == max(node.before_retest.size + node.attempts.size, 1)
     and result[0].size >= 3
     and result[0][0] == node.name
     and result[0][1] == verdict(node).name
     and result[0][2] == "{node.restarts()}"
 
-  // Every child that ended has a row, in order.
-  claim every at, attempt in node.attempts { result[at].get(3) == describe(attempt) }
+  // Every child that ended has a row, in order, and those from before a retest say so.
+  claim every at, attempt in node.before_retest {
+    result[at].get(3) == "before retest: {describe(attempt)}"
+  }
+
+  claim every at, attempt in node.attempts {
+    result[node.before_retest.size + at].get(3) == describe(attempt)
+  }
 
   lead: List<Text> = [node.name, verdict(node).name, "{node.restarts()}"]
-  if node.attempts.is_empty() { return [lead] }
+  children = node.before_retest.map(attempt => "before retest: {describe(attempt)}")
+    + node.attempts.map(attempt => describe(attempt))
+  if children.is_empty() { return [lead] }
   blank: List<Text> = ["", "", ""]
-  List.filled_by(
-    node.attempts.size,
-    at => (if at == 0 { lead } else { blank }) + [describe(node.attempts[at])],
-  )
+  List.filled_by(children.size, at => (if at == 0 { lead } else { blank }) + [children[at]])
 }
 
 // Lists the nodes in the rack's order, with a line for each child that ended.
