@@ -226,7 +226,8 @@ pub fn BurnIn.start_next(edit self) -> Size? {
 }
 
 // The admitted node's child couldn't be started. This machine may be short of something, so no
-// other start is tried until a child has ended.
+// other start is tried until a child has ended. It's also for a child that an interruption has cut
+// short, once its exit is seen.
 pub fn BurnIn.undo_start(edit self, node: Size) {
   require node < @nodes.size
   claim differ_only_at(old @nodes, @nodes, node) and @is_on_hold

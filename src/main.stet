@@ -31,11 +31,11 @@ claim never uses Node.await_response except [BurnIn.await_response]
 
 // A node is only failed for what its own children did: nothing but a child's end uses up an
 // attempt.
-claim never uses BurnIn.end_attempt except [Runner.listen]
+claim never uses BurnIn.end_attempt except [Runner.listen, Runner.wind_down]
 claim never uses Node.end_attempt except [BurnIn.end_attempt]
 
-// Nor is a child's power given up in any other way, unless it never started.
-claim never uses BurnIn.undo_start except [Runner.start_next]
+// Nor is a child's power given up in any other way, unless it never started or was cut short.
+claim never uses BurnIn.undo_start except [Runner.start_next, Runner.wind_down]
 claim never uses Node.undo_start except [BurnIn.undo_start]
 
 // Burns in a simulated rack of servers without tripping its breaker.
@@ -171,6 +171,7 @@ fn run(file: cli.File, options: Run) -> u8 {
   var orchestrator = prepare(file, options) catch refusal { return refuse(refusal.message) }
   (_, received) =
     sockets.until_signal([:int, :term, :hup], shutdown_grace, () => orchestrator.run())
+  orchestrator.wind_down()
   var unsaved: io.Error? = none
   orchestrator.save() catch e { unsaved = e }
   results = orchestrator.finish()

@@ -206,9 +206,9 @@ pub fn Node.start(edit self, now: Duration) {
   @phase = :starting(now + @rules.hang_after)
 }
 
-// The child couldn't be started, so the node waits as it did before.
+// The child couldn't be started or was cut short, so the node waits as it did before.
 pub fn Node.undo_start(edit self) {
-  require @phase is :starting(_)
+  require @phase.has_child()
   claim @phase is :waiting | :restarting | :resuming
   claim (@phase is :restarting) == (@attempts.size > @inherited)
 
@@ -350,6 +350,24 @@ pub fn Node.check(edit self, alive_at: Duration, now: Duration) -> Order? {
   }
 
   :kill
+}
+
+// Whether an exit that's seen after the run was interrupted is put down to that. The status can't
+// tell, since a shutdown signals the children too, and they may answer with any code.
+pub fn Node.is_cut_short(self, status: Status) -> Bool {
+  // A child that may still be there is never forgotten, and nor is a hang or an earned pass.
+  claim if status is :never_exited or @phase is :killing(_) { not result }
+  claim if @phase is :finishing(_, _) and status is :exited(0) { not result }
+
+  // An interruption never fails a child that was at work, so long as it can be killed.
+  claim if @phase is :starting(_) | :running(_, _, _) | :finishing(_, _) and not result {
+    status is :never_exited or (@phase is :finishing(_, _) and status is :exited(0))
+  }
+
+  match (@phase, status) {
+    (_, :never_exited) | (:killing(_), _) | (:finishing(_, _), :exited(0)) => false
+    else => true
+  }
 }
 
 pub fn Node.end_attempt(edit self, status: Status, now: Duration) {

@@ -156,3 +156,12 @@ test "no run leaves too many children, or another after a pass or a stuck one" {
   histories: List<List<Attempt>> = [[crash, crash, crash], [clean_run, crash], [lost, clean_run]]
   expect not History { attempts: each(histories) }.fits(rules)
 }
+
+test "an interruption cuts short any child but one that has hung, passed or outlived its kill" {
+  status = each(Status.exited(0), :exited(143), :killed(9), :never_exited)
+  var hung = running_node(), finishing = outlasting_node()
+  expect hung.check(25s, 25s) == :kill and finishing.check(21s, 21s) == :ask_to_exit
+  expect running_node().is_cut_short(status) == (status != :never_exited)
+  expect finishing.is_cut_short(status) == (status is :exited(143) | :killed(9))
+  expect not hung.is_cut_short(status)
+}

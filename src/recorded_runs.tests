@@ -103,6 +103,31 @@ test "report prints the list as it was last saved, during a run and after it" {
   })
 }
 
+test "a child that Ctrl-C cuts short isn't a restart, in the final list or the record" {
+  with_tool(() => {
+    list = stop_at(16s, :int).stdout()
+    expect starts() == "web cache cache" and run_command("report rec").stdout == list
+    expect list.contains("cache  unfinished         0  ended early after 3s: exit code 1\ndb")
+  })
+}
+
+test "a child that outlives the kill at Ctrl-C is recorded, and its node has to be retested" {
+  with_tool(() => {
+    Exec.register_once("burn", Script { steps: [:sleep(1000h)] })
+    Exec.register("burn", Script { code: 4 })
+    process = start_command("{command} --stress burn")
+    wait(1s)
+    Exec.signal.answer_next(:done)  // The kill has no effect.
+    process.signal(:int)
+    expect process.wait_for_exit(11s) == 130
+    expect process.stdout()
+      .contains("web    failed             0  ended early after 0s: no exit was seen")
+    expect_refusal("{command} --stress burn", "a child of web outlived its kill")
+    expect run_command("{command} --stress burn --retest web").stdout
+      .contains("web    failed         2  before retest: ended early after 0s: no exit was seen")
+  })
+}
+
 test "report exits with 0 if every node passed, and with 2 if there's no record" {
   with_tool(() => {
     expect_refusal("report rec", "rec: no such file")

@@ -23,6 +23,7 @@ pub type Runner {
 }
 
 const shortest_wait = 10ms  // A wait that runs out before it's answered hears nothing.
+const signal_lag = 20ms     // A signal can be noticed later than an exit that it came with.
 const kept_error_bytes = 200
 
 // By default an exit isn't reported until the child's output is closed, which is never if a process
@@ -71,8 +72,54 @@ pub fn Runner.run(edit self) {
     // program, as for Ctrl-Z, would look like silence from every child.
     polled_at = @update_clock()
     @listen(max(wake_at - polled_at, shortest_wait))
+    if @has_to_wind_down() { return }
     @end_durations()
     @check_children(polled_at)
+  }
+}
+
+// With a record, it matters how the children of an interrupted run end. That's for `wind_down`.
+fn Runner.has_to_wind_down(self) -> Bool { @record is not none and tasks.is_canceled() }
+
+// If the run has a record, kills any children that are left, and waits for their exits. One that's
+// cut short uses no attempt, but one that outlives its kill has to be known to the next run.
+pub fn Runner.wind_down(edit self) {
+  claim before BurnIn.undo_start(rack, node) {
+    last Children<Size>.next returned some(:exited(source, run))
+      and source == node
+      and rack.nodes.get(node) is some(ended)
+      and ended.is_cut_short(status_of(run))
+  }
+
+  claim before BurnIn.end_attempt(rack, node, status) {
+    last Children<Size>.next returned some(:exited(source, run))
+      and source == node
+      and status == status_of(run)
+      and rack.nodes.get(node) is some(ended)
+      and not ended.is_cut_short(status)
+  }
+
+  claim after Children<Size>.next returned some(:exited(node, _)) {
+    BurnIn.end_attempt(_, node) called or BurnIn.undo_start(_, node) called
+  }
+
+  if @record is none { return }
+  for node in 0..@burn_in.nodes.size {
+    if @burn_in.nodes[node].phase is not :killing(_) { @children.stop(node) }
+  }
+
+  while not @children.is_empty() {
+    @children.wait()
+    _ = @update_clock()
+    while @children.next() is some(event) {
+      :exited(node, run) = event else continue
+      status = status_of(run)
+      if @burn_in.nodes[node].is_cut_short(status) {
+        @burn_in.undo_start(node)
+      } else {
+        @end_attempt(node, status)
+      }
+    }
   }
 }
 
@@ -180,7 +227,8 @@ fn Runner.listen(edit self, limit: Duration) {
 
   tasks.limit_waits(limit, () => @children.wait())
   _ = @update_clock()
-  while @children.next() is some(event) {
+  if @record is not none and @has_early_exit() { _ = tasks.sleep(signal_lag) }
+  while not @has_to_wind_down() and @children.next() is some(event) {
     match event {
       :output(node, _) => if @burn_in.hear(node) is some(until) { @log(node, :surging(until)) }
       :exited(node, run) => @end_attempt(node, status_of(run))
@@ -191,6 +239,16 @@ fn Runner.listen(edit self, limit: Duration) {
       :writable(_) => {}
     }
   }
+}
+
+// Whether the exit of a child that wasn't asked to stop is waiting to be taken in.
+fn Runner.has_early_exit(self) -> Bool {
+  for node in 0..@burn_in.nodes.size {
+    is_at_work = @burn_in.nodes[node].phase is :starting(_) | :running(_, _, _)
+    if is_at_work and not @children.has(node) { return true }
+  }
+
+  false
 }
 
 // Notes whose duration is over. All the output that has been read has to be heard first.
