@@ -88,8 +88,7 @@ fn queue_jumpers(log: [Text]) -> List<Text> {
   jumpers
 }
 
-// Runs the scene, and checks throughout that the breaker holds and no failed node loses its power.
-fn with_rack(rack: [Machine], breaker: Int, restarts: Int, scene: fn()) {
+fn with_meter(rack: [Machine], scene: fn()) {
   var file = "name,idle,surge,stress,ramp,faults\n"
   for Machine { name, idle, surge, stress, ramp_ms, faults } in rack {
     file.add("{name},{idle},{surge},{stress},{ramp_ms}ms,{faults}\n")
@@ -100,12 +99,17 @@ fn with_rack(rack: [Machine], breaker: Int, restarts: Int, scene: fn()) {
     autostart: false,
     files: [("rack.csv", file)],
     other_programs: _ => metered_child(),
-    () => {
-      began = scenarios.checkpoint()
-      always(() => metered_draw(rack) <= breaker and metered_need(rack, restarts) <= breaker, scene)
-      expect queue_jumpers(began.log_lines()) == []
-    },
+    scene,
   )
+}
+
+// Runs the scene, and checks throughout that the breaker holds and no failed node loses its power.
+fn with_rack(rack: [Machine], breaker: Int, restarts: Int, scene: fn()) {
+  with_meter(rack, () => {
+    began = scenarios.checkpoint()
+    always(() => metered_draw(rack) <= breaker and metered_need(rack, restarts) <= breaker, scene)
+    expect queue_jumpers(began.log_lines()) == []
+  })
 }
 
 const tight_rack: List<Machine> = [
@@ -220,6 +224,40 @@ test "whatever is delayed or killed, the breaker holds and every pass is earned"
 
     expect live_children().is_empty()
   })
+}
+
+test "a rack that's stopped and carried on stays under its breaker, and every pass is earned" {
+  command = "run rack.csv --breaker 950 --duration 3s --hang-after 2s --record rec"
+  with_meter(
+    tight_rack,
+    () => always(
+      () => metered_draw(tight_rack) <= 950,
+      () => {
+        simulate(() => {
+          process = start_command(command)
+          wait(7s)
+          process.signal(:int)
+          _ = process.wait_for_exit(1m)
+        })
+
+        // A fault can make a kill fail, and nothing may start beside that child.
+        is_stuck = run_command("report rec").stdout.contains("no exit was seen")
+        result = run_command(command)
+        expect (result.exit_code == 2) == is_stuck
+        if is_stuck { return }
+
+        listed = results(result.stdout)
+        expect listed.size == 3 and not listed.any(line => line.contains("unfinished"))
+        for machine in tight_rack {
+          if listed.any(line => line.starts_with("{machine.name} passed")) {
+            expect Meter.clean_exits.any(
+              ((name, lived_ms)) => name == machine.name and lived_ms >= 3000
+            )
+          }
+        }
+      },
+    ),
+  )
 }
 
 test "the children are still heard after the machine has paused" {

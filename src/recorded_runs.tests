@@ -295,3 +295,127 @@ test "of two retests at once, neither loses the other's results" {
     )
   })
 }
+
+type Stop = ctrl_c | kill | power_cut
+
+fn interrupt(arguments: Str, after: Duration, how: Stop) {
+  process = start_command(arguments)
+  wait(after)
+  match how {
+    :ctrl_c => process.signal(:int)
+    :kill => process.signal(:kill)
+    :power_cut => scenarios.power_loss()
+  }
+
+  expect process.wait_for_exit(1s) is not none
+}
+
+// The last column of the list, for each child that ended.
+fn children_in(list: Str) -> List<Text> {
+  at = (list.find_bytes("CHILDREN") else return [])
+  list.lines()[1..].filter(line => line.contains(": ")).map(line => line[at..])
+}
+
+fn saved_children() -> List<Text> { children_in(run_command("report rec").stdout) }
+
+// How many children's ends have been logged.
+fn ends_in(log: [Text]) -> Int {
+  log.count(line => line.words().get(1) is some("passed" | "failure" | "failed"))
+}
+
+type Stops = List<(u8, Stop)> where it.size <= 4
+
+test "however often it's stopped, a burn-in ends as one run would" (stops: Stops) {
+  with_tool(() => {
+    var ended = 0
+    for (steps, how) in stops {
+      began = scenarios.checkpoint()
+      interrupt(command, 100ms * steps + 50ms, how)
+      saved = saved_children()
+      expect saved == children_in(whole_run).first_items(saved.size)
+
+      // A kill can come after an end is saved and before it's logged.
+      unlogged = saved.size - ended - ends_in(began.log_lines())
+      expect unlogged == 0 or (unlogged == 1 and how is not :ctrl_c)
+      ended = saved.size
+    }
+
+    last_run = scenarios.checkpoint()
+    expect run_command(command).stdout == whole_run and ended + ends_in(last_run.log_lines()) == 6
+  })
+}
+
+test "however often it's stopped, a retest ends as one run would" (
+  first: (u8, Stop),
+  stops: Stops,
+) {
+  with_tool(() => {
+    _ = run_command(command)
+    interrupt("{command} --retest db", 100ms * first.0 + 50ms, first.1)
+    for (steps, how) in stops { interrupt(command, 100ms * steps + 50ms, how) }
+    [web_and_cache, db_once] = children_in(whole_run).chunks(3).list() else panic("there are six")
+    result = run_command(command)
+    expect children_in(result.stdout)
+      == web_and_cache + db_once.map(child => "before retest: {child}") + db_once
+    expect result.stdout.contains("db     failed         2")
+  })
+}
+
+// a crashes once b is running, and then has no room for its surge until b has finished.
+const crowded = "a,100,500,300,1s,crash@3s\nb,100,300,300,0s,\nc,100,150,150,0s,\n"
+
+test "a restart that's owed when the run is stopped is the next run's first start" {
+  with_tool(() => {
+    write_file("rack.csv", header + crowded)
+    interrupt(command, 5s, each(Stop.all))
+    expect starts() == "a b"
+    write_file("rack.csv", header + "big,100,900,300,1s,\n" + crowded)
+    result = run_command("run rack.csv --breaker 1200 --duration 10s --record rec")
+    expect starts().starts_with("a b a ") and result.exit_code == 0
+    expect result.stdout.contains("a     passed         1  ended early after 3s")
+  })
+}
+
+// Each child of this program exits at once, with 10 more than its attempt's number.
+fn numbered_child() -> u8 {
+  10 + u8(Env.args().last()?.to_int() else panic("it's given a number"))
+}
+
+test "whatever fails during a run or a retest, no saved exit is lost or counted twice" {
+  is_retest = each(false, true)
+  run = "{command} --restarts 1 --stress burn"
+  files: [(Str, [u8])] = [("rack.csv", header + web)]
+  scenarios.run(
+    tool.main,
+    autostart: false,
+    files: files,
+    other_programs: _ => numbered_child(),
+    () => {
+      if is_retest { _ = run_command(run) }
+      earlier = saved_children()
+      (began, before) = (scenarios.checkpoint(), starts())
+      _ = simulate(() => run_command(if is_retest { "{run} --retest web" } else { run }))
+      has_started = starts() != before
+      log = began.log_lines()
+      scenarios.power_loss()
+
+      // The record is usable, and has all that was logged as saved.
+      shown = run_command("report rec")
+      expect shown.exit_code == 1 or (read_file_bytes("rec") is none and not has_started)
+      saved = children_in(shown.stdout)
+      marked = earlier.map(child => "before retest: {child}")
+      if saved == earlier and not has_started { return }
+      expect saved.first_items(marked.size) == marked
+      if not log.any(line => line.contains("not_saved")) {
+        expect saved.size >= marked.size + ends_in(log)
+      }
+
+      // A fault can kill a child, so its status may be a signal.
+      all = children_in(run_command(run).stdout)
+      expect all.size == marked.size + 2 and all.first_items(saved.size) == saved
+      for at, child in all[marked.size..] {
+        expect child.ends_with("exit code {11 + at}") or child.contains("signal")
+      }
+    },
+  )
+}
