@@ -11,7 +11,8 @@ write_rack() {
 # Runs the rack under a hard limit on open files.
 burn_with_files() (
   ulimit -n "$1"
-  exec "$PROGRAM" run rack.csv --breaker 100000 --duration "$2"
+  shift
+  exec "$PROGRAM" run rack.csv --breaker 100000 --duration "$@"
 )
 
 # Only about half of these children can be running at once.
@@ -21,6 +22,12 @@ expect_text err 'too many files are open'
 expect_text out '400 passed, 0 failed'
 [ "$(grep -c ' passed  *0  ran the full duration: exit code 0$' out)" = 400 ]
 [ "$(wc -l < out)" = 402 ]
+
+# A save needs files too, and gets those of the child that has just ended.
+expect_exit 0 burn_with_files 1024 3s --record rec
+expect_text err 'too many files are open'
+[ "$(grep -c not_saved err)" = 0 ]
+"$PROGRAM" report rec | diff out -
 
 # Here there's room for only one, so each start needs the files of the child that has just ended.
 write_rack 4
