@@ -38,6 +38,18 @@ claim never uses Node.end_attempt except [BurnIn.end_attempt]
 claim never uses BurnIn.undo_start except [Runner.start_next, Runner.wind_down]
 claim never uses Node.undo_start except [BurnIn.undo_start]
 
+// This program writes nothing but a record, and that's only done as a run begins, or by its Runner.
+claim never uses files except [
+  files.read,
+  exec.start,
+  record_file.open,
+  RecordFile.save,
+  RecordFile.save_or_undo,
+]
+
+claim never uses RecordFile.save except [RecordFile.save_or_undo, Runner.save]
+claim never uses RecordFile.save_or_undo except [prepare_with_record]
+
 // Burns in a simulated rack of servers without tripping its breaker.
 type Action =
   | run(rack: cli.File, Run)    // burn in every node that a CSV file lists
@@ -115,6 +127,21 @@ fn prepare(file: cli.File, options: Run) -> Runner {
 }
 
 fn prepare_with_record(path: Path, rack: [Server], options: Run, program: Program) -> Runner {
+  // Nothing is saved unless the record and the rack have both been accepted. What's saved then has
+  // the histories that were carried over, and the run doesn't begin without it.
+  claim before RecordFile.save_or_undo(_, saved) {
+    last plan(planned, _) returned _
+      and saved.entries.map(entry => entry.name) == planned.map(server => server.name)
+      and saved.entries.map(entry => entry.history) == planned.map(server => server.history)
+  }
+
+  claim before plan(planned, _) {
+    last RecordFile.last_saved returned none
+      or (last Record.carry_on returned carried and carried == planned)
+  }
+
+  claim if succeeds { RecordFile.save_or_undo returned _ }
+
   var file = record_file.open(path)
   servers = match file.last_saved() {
     some(saved) => saved.carry_on(rack, options.rules(), program.as_typed(), options.retest)
@@ -162,6 +189,10 @@ fn run(file: cli.File, options: Run) -> u8 {
   }
 
   claim after report.final_list returned list { io.write_stdout(list) called }
+
+  // The last save comes after the last exit, whether or not an earlier one failed.
+  claim before Runner.finish(_) { Runner.wind_down called and Runner.save called }
+  claim after Runner.wind_down returned _ { Runner.save called }
 
   // The exit code is only 0 if every node passed.
   claim if result == 0 {

@@ -172,6 +172,19 @@ pub fn Node.history(self) -> History {
   History { before_retest: @before_retest, attempts: @attempts }
 }
 
+// Stopping a run at any moment and carrying on gives a node no result that it didn't have, and
+// takes none away. A node that has had a failure is still owed its restart.
+pub proof fn result_is_kept(node: Node) {
+  claim match Node.new(node.name, node.rules, node.history()).phase {
+    :passed => node.phase is :passed
+    :failed => node.phase is :failed
+    :stuck => node.phase is :stuck
+    :waiting => node.phase is not :passed | :failed | :stuck and node.attempts.size == 0
+    :resuming => node.phase is not :passed | :failed | :stuck and node.attempts.size > 0
+    else => false
+  }
+}
+
 // How many children were started after the first.
 pub fn Node.restarts(self) -> Int {
   claim 0 <= result <= @rules.restarts

@@ -93,6 +93,9 @@ fn RecordFile.check_unchanged(edit self) -> Bool {
 }
 
 fn RecordFile.replace(edit self, contents: [u8]) {
+  claim before io.sync_parent(_) { publish returned _ }
+  claim if succeeds { io.sync_parent returned _ }
+
   overwrite: system.Overwrite = if @check_unchanged() { :writable } else { :nothing }
   name = @path.name() else fail io.error(@path, :is_folder)
   folder = match take Disk.open_to_change(:path(@path)) {
@@ -121,6 +124,12 @@ fn RecordFile.replace(edit self, contents: [u8]) {
 }
 
 fn publish(draft: io.File, contents: [u8]) {
+  // A file only gets the record's name once it's locked, and all of it is on the disk.
+  claim before Disk.publish(_, _, _) { io.File.lock returned _ and io.File.sync returned _ }
+  claim before io.File.sync(_) {
+    last io.File.write_at(_, 0, written) returned _ and written == contents
+  }
+
   draft.lock(wait: 0s)
   draft.write_at(0, contents)
   draft.sync()

@@ -46,6 +46,13 @@ pub fn Runner.new(
 
 // Saves every node's history, if the run has a record.
 pub fn Runner.save(edit self) {
+  claim if @record is not none { RecordFile.save called }
+  claim before RecordFile.save(_, saved) {
+    saved.entries.map(entry => entry.name) == (old @burn_in.nodes).map(node => node.name)
+      and saved.entries.map(entry => entry.history)
+        == (old @burn_in.nodes).map(node => node.history())
+  }
+
   if edit @record is some(file) { file.save(Record.of(@burn_in.nodes, @program.as_typed())) }
 }
 
