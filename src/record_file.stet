@@ -24,6 +24,7 @@ pub fn read(path: Path) -> Record {
 
 // Keeps other runs out until the result is dropped. Fails with `busy` if one is using the file.
 pub fn open(path: Path) -> RecordFile {
+  if path.display().ends_with("/") { fail io.error(path, :is_folder) }
   target = file_details.resolve_link(path)
   RecordFile { path: target, held: hold(target) }
 }
@@ -71,6 +72,7 @@ fn is_at(path: Path, file: io.File) -> Bool {
 // Returns none if there's no such file.
 fn hold(path: Path) -> Held? {
   found = try io.stat(path)
+  if found.kind is :folder { fail io.error(path, :is_folder) }
   if found.kind is not :file { fail io.error(path, :not_file) }
   file = io.open_to_write(path, create: false)
   file.lock(wait: 0s)

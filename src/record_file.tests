@@ -34,6 +34,12 @@ test "another run is kept out after each save, even through a link" {
   }
 }
 
+test "a folder is refused, and so is a new name that ends in a slash" {
+  io.make_folders("folder")
+  expect open("folder") fails io.Error { reason: :is_folder, .. }
+  expect open("new/") fails io.Error { reason: :is_folder, .. }
+}
+
 test "of two runs that find no record, only the first to save gets it" {
   var late = open("rec")
   _first = saved_as("a")
