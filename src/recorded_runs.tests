@@ -231,6 +231,19 @@ test "a save that fails is logged, and the next child's end makes up for it" {
   })
 }
 
+test "a disk that's slower than --hang-after fails no healthy node" {
+  with_tool(() => {
+    write_file("rack.csv", header + web + cache + "late,100,500,300,0s,crash@9s\n")
+    process =
+      start_command("run rack.csv --breaker 5000 --duration 10s --hang-after 2s --record rec")
+    wait(1s)
+    set_disk_fault(:slow(each(700ms, 3s, 20s)))
+    expect process.wait_for_exit(1h) == 0
+    expect process.stdout().contains("web    passed         0")
+      and not process.stderr().contains("hang")
+  })
+}
+
 test "the end of the run tries the save again, and exits with 3 if that fails" {
   is_mended = each(true, false)
   with_tool(() => {
