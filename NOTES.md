@@ -46,17 +46,19 @@
 - SIGINT, SIGTERM and SIGHUP kill the children, and the nodes that weren't done are listed as
   "unfinished", even one whose child was just being started. Without `--record` nothing is saved, so the
   next run starts over.
-- With `--record`, a child whose exit hadn't been read when the signal came was cut short, however it
-  ended, since a shutdown signals the children too. It isn't counted as a restart in that run's final
-  list. But a child's end is still saved if it had been killed as hung, if it outlives its kill, or if
-  it had been asked to exit and does so with 0.
+- With `--record`, a child whose exit hadn't been taken in when the signal came was cut short, however
+  it ended, since a shutdown signals the children too. For the same reason, an early exit is taken in
+  20 ms late. A child that's cut short isn't counted as a restart in that run's final list.
+- But after a signal, a child's end is still saved if it had been killed as hung, if it outlives its
+  kill, or if it had been asked to exit and does so with 0.
+- The live table shows a node that's owed a restart from an earlier run as "restarting".
 - If the last save fails, the exit code is 3 even after a signal.
 - If the record is removed during a run, the next save makes it again. If a file with other contents
   takes its place, that's left alone, and saves fail.
 - A retest takes the technician's word that a child that outlived its kill is gone.
-- Holding the orchestrator up, as with Ctrl-Z, Ctrl-S or a log that nobody reads, doesn't suspend the
-  children or make them count as hung. But if a child goes unheard for `--hang-after` or longer that
-  way, none of that time counts toward its duration.
+- Holding the orchestrator up, as with Ctrl-Z, Ctrl-S, a slow save or a log that nobody reads, doesn't
+  suspend the children or make them count as hung. But if a child goes unheard for `--hang-after` or
+  longer that way, none of that time counts toward its duration.
 - The time in "ended early after" runs until the exit was read, so it can include such a holdup.
 - If another process still has a child's output open, its exit is taken 200 ms late, and no node
   starts meanwhile.

@@ -34,14 +34,53 @@ The final list goes to standard output, even after Ctrl-C:
 | `--restarts N` | How often a failed node is restarted (2 by default) |
 | `--hang-after TIME` | How long a child may be silent, or take to exit (30s by default) |
 | `--stress PROGRAM` | A stress program to run in place of the simulated nodes |
+| `--record FILE` | Where to save the results, and to carry on from if it exists |
+| `--retest NODE` | Starts a node in the record afresh. It can be repeated |
 
 The exit code is 0 if every node passed, 1 if any didn't, 2 if the run couldn't begin, and 3 if the
-final list couldn't be written.
+final list couldn't be written or the record's last save failed.
 
 If this machine can't start a child, as when it's out of open files, the log has a `not_started` line
 with the node and the reason. That uses no attempt, isn't a restart, and has no row in the final list.
 Nothing more is started until some child has ended. If none is running, the run ends there, and the
 nodes that aren't done are listed as "unfinished".
+
+## Keeping a record
+    tmp/main run examples/rack.csv --breaker 3900 --duration 10s --record rack.rec
+    tmp/main report rack.rec
+    tmp/main run examples/rack.csv --breaker 3900 --duration 10s --record rack.rec --retest gpu-2
+
+The record is created before any child starts, and each child's end is saved before it's logged. After
+Ctrl-C, a kill or a power cut, run the same command to carry on. Nodes are matched by name:
+- A passed or failed node isn't run again, but its idle draw still counts.
+- Any other node keeps its ended children, which count against `--restarts`. A child that was cut short
+  uses no attempt and has no row, and its burn-in starts over.
+- A node that's owed a restart goes ahead of every fresh start. A node that's new starts fresh.
+
+The breaker, `--hang-after`, the power figures and the rows' order may change between runs. **If you
+remove a node from the rack, keep its row and give it 0 W** for idle, surge and stress.
+
+`--retest NODE` starts a node again from attempt 1, with all its restarts. Its earlier rows stay, each
+beginning "before retest: ", and don't count. To carry on an interrupted retest, leave the option out,
+or the node starts afresh once more.
+
+`report FILE` prints the final list as it was last saved, even during a run, and changes nothing. It
+exits with 0 if every node passed, 1 if any didn't, 2 if FILE is missing, damaged or not a record, and
+3 if the list couldn't be written.
+
+A run is refused, with the record left as it was, if:
+- the record is damaged, isn't a record or is in use by another run;
+- it can't be read or written. Each save makes a new file, so its folder has to be writable too;
+- `--duration`, `--restarts` or `--stress` differs from the record's. The program is compared as typed;
+- a recorded node isn't in the rack file;
+- a node's child outlived its kill, and `--retest` doesn't name that node. Make sure that it's gone;
+- `--retest` comes without an existing record, or names a node that isn't in the rack file.
+
+If a save fails later, the log has a `not_saved` line, and the run goes on. It's tried again at each
+child's end, and when the run ends.
+
+**After SIGKILL or a second Ctrl-C, nobody sees whether the children died.** One that was stuck isn't in
+the record then, so look for it before you carry on.
 
 ## The rack file
 It's CSV, with a header and a row for each node.
@@ -76,17 +115,19 @@ a node's power is released when its child's exit is seen.
 - For any schedule and any candidate start, a start that's admitted keeps the predicted draw within
   the limit at every instant from then on, however long its surge lasts. The admission function only
   refuses one if the node's peak doesn't fit beside what the others have reserved.
-- The predicted draw is within the limit throughout the run. Each child has an admission of its own,
-  gets the command that was made for the admitted node, and is watched as that node's child. The
-  words of that command are only tested.
+- The predicted draw, with the idle draw of finished nodes, is within the limit throughout the run.
+  Each child has an admission of its own, gets the command that was made for the admitted node, and is
+  watched as that node's child. The words of that command are only tested.
 
 **Restarts**
-- A node keeps at least its stress draw reserved from its first start until its last exit, through
-  every restart. From when a crash or a hang is noticed until the restart, no node gets a fresh start.
-  Before each admission, the event loop looks for a child that has ended unnoticed, and admits nobody
-  if it finds one. That it finds them is only tested.
-- A node is never restarted more often than allowed. It's only failed once its restarts are used up,
-  or no exit was seen for its child.
+- A node keeps at least its stress draw reserved from its first start in a run until its last exit,
+  through every restart. From when a crash or a hang is noticed until the restart, no node that holds
+  no power is started. Before each admission, the event loop looks for a child that has ended
+  unnoticed, and admits nobody if it finds one. That it finds them is only tested.
+- A node that's owed a restart from an earlier run holds no power until it starts, and no node gets a
+  fresh start before then.
+- A node is never restarted more often than allowed, counting the children that it was carried on with.
+  It's only failed once its restarts are used up, or no exit was seen for its child.
 - Only the end of a node's own child uses up an attempt. A start that fails uses none, and leaves the
   node waiting, or still owed its restart. No node is then admitted until a child's exit is seen.
 
@@ -106,8 +147,24 @@ a node's power is released when its child's exit is seen.
 **Exit statuses**
 - Each exit that the event loop takes in is recorded for its own node, with the code or signal that
   was seen, even if it came just as the child was killed. None is dropped or reordered afterward.
+- When a recorded run is interrupted, each exit that's then seen is recorded in the same way, unless
+  the child was cut short. One that had hung, earned its pass or outlived its kill never counts as cut
+  short, and any other always does.
 - The final list's table has every node's name, result and restarts, and a row with each of those
-  statuses. Laying the rows out as text is only tested.
+  statuses, after those from before a retest. Laying the rows out as text is only tested.
+
+**The record**
+- What's saved has every node's name and all of its ended children. A save is tried after each child's
+  end and before that's logged, and again when the run ends.
+- A record's bytes read back as the same record. A node that's carried on from its saved children has
+  the result that it had, and if it had none, it gets none.
+- A record is accepted exactly if the duration, restarts and program are the same, all of its nodes are
+  in the rack file, and any stuck one is retested. Each node then gets the children saved under its
+  name. They stop counting exactly if it's retested. That names are unique is only tested.
+- That's saved before the run begins, and nothing is saved unless the record and the rack were accepted.
+- A new file is written, synced and locked before it gets the record's name, and a save only succeeds
+  once its folder is synced too. That this survives a power cut is only tested.
+- `report` changes no file, starts no program, and only exits with 0 if every saved node passed.
 
 **Progress**
 - A rack that has been read is refused for its power exactly if some node couldn't run even with the
@@ -121,7 +178,7 @@ for what each child printed and how it ended.
 
 ## What's checked at run time
 That the clock doesn't go back, that a node has one child at a time, and that it's in the right state
-for each event. If not, the program panics.
+for each event, including when it's carried on. If not, the program panics.
 
 ## What's only tested
 - That real children stay within the prediction. Simulated runs have a separate meter that goes by
@@ -130,6 +187,13 @@ for each event. If not, the program panics.
   went ahead of a restart.
 - That a signal or a suspension doesn't fail a healthy node, and that no child outlives the run.
   test/run.sh tries those with real processes, and suspends a rack of 250.
+- That a burn-in or a retest ends as one run would, after Ctrl-C, kills and power cuts at generated
+  moments, and that no saved exit is lost when the disk or the power fails at each step of a save.
+  test/interruptions.sh tries real signals, including one that also reaches the children.
+- That a record which is cut short or has a bit changed is refused, that a second run is kept out, and
+  that a refused run leaves the record as it was. If a disk fails just as the first save is finished,
+  the old record is put back, unless that fails too.
+- That a failed save is logged and tried again, and that a slow one fails no healthy node.
 - That an exit is taken in even if another process has the child's output open.
 - That 400 healthy nodes pass with only 1,024 open files, and that the run ends if a start fails with
   no child running.

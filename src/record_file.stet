@@ -5,7 +5,7 @@
 // record is reached. That rules out `io.save`, whose new file would be unlocked for a moment.
 import file_details
 import io
-import system { FsError }
+import system
 import tasks
 import ./record { Record }
 
