@@ -50,6 +50,9 @@ claim never uses files except [
 claim never uses RecordFile.save except [RecordFile.save_or_undo, Runner.save]
 claim never uses RecordFile.save_or_undo except [prepare_with_record]
 
+// A child's end is only recorded by the function that then saves it.
+claim never uses BurnIn.end_attempt except [Runner.end_attempt]
+
 // Burns in a simulated rack of servers without tripping its breaker.
 type Action =
   | run(rack: cli.File, Run)    // burn in every node that a CSV file lists
@@ -141,6 +144,7 @@ fn prepare_with_record(path: Path, rack: [Server], options: Run, program: Progra
   }
 
   claim if succeeds { RecordFile.save_or_undo returned _ }
+  claim before Runner.new(_, _, kept_in) { kept_in is not none }
 
   var file = record_file.open(path)
   servers = match file.last_saved() {

@@ -35,6 +35,8 @@ pub fn Runner.new(
   program: Program,
   take record: RecordFile? = none,
 ) -> Runner {
+  claim (result.record is none) == (old record is none)
+
   Runner {
     burn_in: take burn_in,
     program,
@@ -315,6 +317,7 @@ fn status_of(run: exec.RunResult) -> Status {
 fn Runner.end_attempt(edit self, node: Size, status: Status) {
   // Each child's end is saved before it's logged.
   claim before Runner.save(_) { BurnIn.end_attempt called }
+  claim Runner.save called
   claim before Runner.log(_, _, _) { Runner.save called }
 
   @burn_in.end_attempt(node, status)
