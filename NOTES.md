@@ -1,8 +1,9 @@
 # Notes
 
 ## Open questions
-- Should a removed node, which is given 0 W, still be run if it hadn't finished? Today it is, like any
-  other node, so its stress program decides its result.
+- May a recorded node's duration change if it's retested, or if none of its children has ended? Today
+  the run is refused, as it is for another `--duration`. So a mistyped duration can only be mended by
+  starting a new record.
 
 ## Rules that must always hold
 1. The breaker never trips: the predicted draw, surges and finished nodes included, is within the limit
@@ -10,7 +11,8 @@
 2. A node that fails doesn't lose its power to another. It stays reserved from the failure until the
    replacement's exit is seen, and no fresh start goes ahead of the restart. A restart that's owed from
    an earlier run holds no power until it starts, but it still goes ahead of every fresh start.
-3. A node only passes if one stress child showed life after the full duration, and then exited cleanly.
+3. A node only passes if one stress child showed life after that node's full duration, and then exited
+   cleanly.
 4. A node gets all of its allowed restarts and no more, and is then reported failed with every exit
    status. That's counted across all the runs on one record, unless the node is retested.
 5. No node waits for nothing: a rack that's accepted runs until every node has passed or failed, or
@@ -20,6 +22,8 @@
 8. However a run is stopped, even by a power cut, its record is usable. No saved exit status is ever
    lost or counted twice, and no unearned pass appears.
 9. A run that's refused starts nothing, and leaves its record as it was.
+10. A healthy child is asked to exit at its first output after its own node's duration, whatever the
+    other nodes' durations are.
 
 ## Other rules
 - A rack is refused before anything starts if it's over the limit while idle, or if some node couldn't
@@ -51,6 +55,10 @@
   20 ms late. A child that's cut short isn't counted as a restart in that run's final list.
 - But after a signal, a child's end is still saved if it had been killed as hung, if it outlives its
   kill, or if it had been asked to exit and does so with 0.
+- A record keeps each node's duration, and a run that gives a recorded node another one is refused.
+  Only the length counts, so a blank cell equals one that repeats `--duration`. In a record from before
+  there was such a column, every node has the record's `--duration`.
+- `--duration` has to match the record's even if every node has a duration of its own.
 - The live table shows a node that's owed a restart from an earlier run as "restarting".
 - If the last save fails, the exit code is 3 even after a signal.
 - If the record is removed during a run, the next save makes it again. If a file with other contents
@@ -63,5 +71,6 @@
 - If another process still has a child's output open, its exit is taken 200 ms late, and no node
   starts meanwhile.
 - A name has to be unique, and can't be empty, begin with - or +, or have control characters.
-- Other columns in the rack file are ignored, so a misspelled `faults` means that there are none.
+- Other columns in the rack file are ignored, so a misspelled `faults` means that there are none, and
+  a misspelled `duration` that every node uses `--duration`.
 - If the terminal is too short for every node, the live table shows those in trouble first.
