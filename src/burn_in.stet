@@ -1,7 +1,7 @@
 // The whole rack's burn-in. It ties each node's phase to its power, and decides who starts next.
 // It uses no ports: the runner tells it what happened, and carries out what it decides.
 import ./nodes {
-  History, Node, Order, Phase, Rules, Status, has_missed_deadline, has_restart_coming,
+  History, Node, Order, Period, Phase, Rules, Status, has_missed_deadline, has_restart_coming,
   has_run_its_time,
 }
 import ./power { Load, Profile, Watts, admits, reserved_power, share_of, with_load }
@@ -9,7 +9,12 @@ import ./schedule {
   Reservation, Schedule, fits_once_settled, nothing_to_wait_for, one_holder_fits, settled_power,
 }
 
-pub data Server { name: Text, profile: Profile, history: History = History {} }
+pub data Server {
+  name: Text,
+  profile: Profile,
+  duration: Period? = none,  // If it has none, it runs for the rack's.
+  history: History = History {},
+}
 
 // Why a rack can't be burned in on this breaker.
 pub type Unfit = too_much_at_idle | never_fits(name: Text)
@@ -80,7 +85,9 @@ spec fn differ_only_at(before: [Node], after: [Node], node: Int) -> Bool {
 }
 
 pub fn BurnIn.new(servers: [Server], breaker: Watts, rules: Rules) -> BurnIn {
-  require servers.all(server => server.history.fits(rules) and not server.history.is_stuck())
+  require servers.all(
+    server => server.history.fits(rules.for_node(server.duration)) and not server.history.is_stuck()
+  )
 
   // A rack is only refused if some node couldn't run even alone.
   claim succeeds == every server in servers {
@@ -90,7 +97,9 @@ pub fn BurnIn.new(servers: [Server], breaker: Watts, rules: Rules) -> BurnIn {
   claim if succeeds {
     result.schedule.breaker == breaker
       and result.schedule.slots.map(slot => slot.profile) == servers.map(server => server.profile)
-      and result.nodes.all(node => node.rules == rules and not node.phase.has_child())
+      and result.nodes.all(node => not node.phase.has_child())
+      and result.nodes.map(node => node.rules)
+        == servers.map(server => rules.for_node(server.duration))
       and result.nodes.map(node => node.history()) == servers.map(server => server.history)
       and result.schedule.slots.all(slot => slot.load is :idle)
       and not result.is_on_hold
@@ -105,7 +114,8 @@ pub fn BurnIn.new(servers: [Server], breaker: Watts, rules: Rules) -> BurnIn {
 
   var reservations = List<Reservation?>()
   for _ in servers { reservations.push(none) }
-  nodes = servers.map(server => Node.new(server.name, rules, server.history))
+  nodes =
+    servers.map(server => Node.new(server.name, rules.for_node(server.duration), server.history))
   BurnIn { nodes, schedule, reservations }
 }
 

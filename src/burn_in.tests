@@ -184,6 +184,18 @@ fn BurnIn.run_out(edit self) {
   }
 }
 
+test "web nodes that only need 4 hours take a rack from 48 hours to 24" {
+  (web_duration, hours) = each((24h, 48), (4h, 24))
+  gpu = Profile { idle: 400, surge: 3400, stress: 2400, ramp: 60s }
+  web = Profile { idle: 100, surge: 480, stress: 350, ramp: 30s }
+  servers = List.filled_by(4, at => Server { name: "gpu-{at}", profile: gpu })
+    + List.filled_by(24, at => Server { name: "web-{at}", profile: web, duration: web_duration })
+  var rack = BurnIn.new(servers, 16_000, Rules { ..rules, duration: 24h, hang_after: 100h })
+  rack.run_out()
+  expect rack.schedule.now / 1h == hours
+  expect rack.finish().all(node => node.phase is :passed)
+}
+
 test "whatever has crashed, in this run or an earlier one, no node is left waiting" (
   shapes: [(Small, Small, Small); 4],
   earlier_crashes: [Small; 4]?,

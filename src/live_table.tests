@@ -78,6 +78,20 @@ test "nodes from an earlier run are shown too, and one that's owed a restart has
   _ = rack.finish()
 }
 
+test "each bar fills over its own node's duration" {
+  profile = Profile { idle: 100, surge: 500, stress: 300, ramp: 0s }
+  durations: List<Duration?> = [80s, none, 25s, 10s, forever]
+  servers = List.filled_by(5, at => Server { name: "n{at}", profile, duration: durations[at] })
+  var rack = BurnIn.new(servers, 5000, Rules { duration: 40s, restarts: 0, hang_after: 1h })
+  for node in 0..5 {
+    expect rack.start_next() == node and rack.hear(node) is not none
+  }
+
+  rack.advance(20s)
+  expect render(rack, 80, 24)[2..7].map(line => line.count("#")) == [5, 10, 16, 20, 0]
+  _ = rack.finish()
+}
+
 test "it fits any terminal" {
   width = each(0, 1, 20, 200)
   height = each(0..9)

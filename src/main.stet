@@ -8,7 +8,7 @@ import sockets
 import system
 import ./burn_in { BurnIn, Server }
 import ./faults { Fault }
-import ./nodes { Node, Rules }
+import ./nodes { Node, Period, Rules }
 import ./power { Watts }
 import ./programs { Program }
 import ./rack_file { InvalidRack }
@@ -91,8 +91,6 @@ Run is cli.Cli {
   record as "--record FILE"
   retest as "--retest NODE"
 }
-
-type Period = Duration where it > 0s, "has to be above zero"
 
 // Why the burn-in can't begin.
 data Refusal { message: Text }

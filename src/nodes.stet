@@ -1,7 +1,17 @@
 // One node's burn-in: when its child has hung or run long enough, and what each exit means.
 
+pub type Period = Duration where it > 0s, "has to be above zero"
+
 pub data Rules { duration: Duration, restarts: Size, hang_after: Duration }
   where duration > 0s and hang_after > 0s
+
+// The rack's rules, as they apply to a node that may have a duration of its own.
+pub fn Rules.for_node(self, own_duration: Period?) -> Rules {
+  claim result.duration == if own_duration is some(own) { own } else { @duration }
+  claim result.restarts == @restarts and result.hang_after == @hang_after
+
+  Rules { ..self, duration: own_duration else @duration }
+}
 
 // A `deadline` is when the child counts as hung. Its burn-in counts from `since`, which `hear`
 // moves later to leave out time that nobody was watching.

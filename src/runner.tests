@@ -336,6 +336,39 @@ test "a child is asked to exit at its first output after the duration, or else h
   expect Exec.signals == [signal] and due <= Clock.monotonic() - began < due + 100ms
 }
 
+// None of these ends just as a child of `prints_after` prints.
+table OwnDuration | length: Duration? {
+  blank           | none
+  tiny            | 1us
+  shorter         | 1s
+  longer          | 5s
+  endless         | forever
+}
+
+test "each child is asked to exit at its first output after its own node's duration" (
+  plans: [(OwnDuration, Gaps); 3],
+) {
+  sim.set_max_delay(0ms)
+  var servers = List<Server>()
+  for at, (own, gaps) in plans {
+    plan("n{at}", [prints_after(gaps)])
+    servers.push(Server { name: "n{at}", profile: server, duration: own.length })
+  }
+
+  for at, node in burn_servers(servers, 5000, short_run) {
+    (own, gaps) = plans[at]
+    printed_at = List.filled_by(gaps.size + 1, count => 400ms * gaps[..count].sum(gap => Int(gap)))
+    [child] = node.attempts else panic("there are no restarts")
+    if printed_at.first_where(time => time > (own.length else short_run.duration)) is some(due) {
+      expect child.ending == :full_duration and child.status == :killed(15)
+      ended = "error: failed at=\"{journal.clock_time(due)}\" node=\"{node.name}\""
+      expect Log.lines.any(line => line.starts_with(ended))
+    } else {
+      expect child.ending == :hung
+    }
+  }
+}
+
 test "output from before the end of the duration never counts, wherever a pause falls" {
   sim.set_max_delay(0ms)
   cases: List<Gaps> = [[], [1], [7], [2, 5], [1, 1, 5]]
