@@ -37,6 +37,7 @@ spec fn fits_alone(profiles: [Profile], breaker: Watts, profile: Profile) -> Boo
 
 // The three lists are in the rack's order, and a node is known by its position.
 pub type BurnIn {
+  pub readonly rules: Rules,  // A node's own may have another duration.
   pub readonly nodes: List<Node>,
   pub readonly schedule: Schedule,
   reservations: List<Reservation?>,
@@ -67,7 +68,8 @@ pub type BurnIn {
   }
   // The rack stays as it was given, and no status is ever dropped.
   claim every method {
-    @schedule.breaker == old @schedule.breaker
+    @rules == old @rules
+      and @schedule.breaker == old @schedule.breaker
       and @nodes.size == old @nodes.size
       and every node in 0..@nodes.size {
         @schedule.slots[node].profile == (old @schedule.slots)[node].profile
@@ -95,7 +97,8 @@ pub fn BurnIn.new(servers: [Server], breaker: Watts, rules: Rules) -> BurnIn {
   }
 
   claim if succeeds {
-    result.schedule.breaker == breaker
+    result.rules == rules
+      and result.schedule.breaker == breaker
       and result.schedule.slots.map(slot => slot.profile) == servers.map(server => server.profile)
       and result.nodes.all(node => not node.phase.has_child())
       and result.nodes.map(node => node.rules)
@@ -116,7 +119,7 @@ pub fn BurnIn.new(servers: [Server], breaker: Watts, rules: Rules) -> BurnIn {
   for _ in servers { reservations.push(none) }
   nodes =
     servers.map(server => Node.new(server.name, rules.for_node(server.duration), server.history))
-  BurnIn { nodes, schedule, reservations }
+  BurnIn { rules, nodes, schedule, reservations }
 }
 
 pub fn BurnIn.advance(edit self, now: Duration) { @schedule.advance(now) }

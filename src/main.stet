@@ -155,7 +155,7 @@ fn prepare_with_record(path: Path, rack: [Server], options: Run, program: Progra
 
   // This save comes after every other refusal, and before any child starts.
   burn_in = plan(servers, options)
-  file.save_or_undo(Record.of(burn_in.nodes, program.as_typed())) catch e {
+  file.save_or_undo(Record.of(burn_in.rules, burn_in.nodes, program.as_typed())) catch e {
     _ = burn_in.finish()
     fail e
   }

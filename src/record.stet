@@ -2,9 +2,10 @@
 import bytes { Bytes }
 import crc
 import ./burn_in { Server }
-import ./nodes { History, Node, Rules }
+import ./nodes { History, Node, Period, Rules }
 
-pub data Entry { name: Text, history: History }
+// It only has a duration if the node's differs from the record's.
+pub data Entry { name: Text, history: History, duration: Period? = none }
 
 // The entries are in the order of the rack file that was last run.
 pub type Record {
@@ -13,7 +14,7 @@ pub type Record {
   pub readonly program: Text?,
   pub readonly entries: List<Entry>,
 }
-  claim every entry in @entries { entry.history.fits(@rules) }
+  claim every entry in @entries { entry.history.fits(@rules.for_node(entry.duration)) }
 
 Record is Bytes { is_saved = true }
 
@@ -22,33 +23,44 @@ pub table Unusable | message: Str {
   damaged          | "it's damaged or cut short"
 }
 
-// Why a run can't carry on from a record. The first three have the record's value.
+// Why a run can't carry on from a record. The first four have the record's value.
 pub type Mismatch =
   | duration(Duration)
+  | node_duration(node: Text, saved: Duration)
   | restarts(Size)
   | program(Text?)
   | missing(node: Text)
   | stuck(node: Text)
 
 pub table Mismatch.message(self) -> Text {
-  :duration(saved)      => "it was made with --duration {saved}"
-  :restarts(saved)      => "it was made with --restarts {saved}"
-  :program(some(saved)) => "it was made with --stress {saved}"
-  :program(none)        => "it was made with simulated nodes, and no --stress"
-  :missing(node)        => "{node} isn't in the rack file, and may still draw power (give a removed node 0 W)"
-  :stuck(node)          => "a child of {node} outlived its kill, so once it's gone, use --retest {node}"
+  :duration(saved)            => "it was made with --duration {saved}"
+  :node_duration(node, saved) => "it was made with a duration of {saved} for {node}"
+  :restarts(saved)            => "it was made with --restarts {saved}"
+  :program(some(saved))       => "it was made with --stress {saved}"
+  :program(none)              => "it was made with simulated nodes, and no --stress"
+  :missing(node)              => "{node} isn't in the rack file, and may still draw power (give a removed node 0 W)"
+  :stuck(node)                => "a child of {node} outlived its kill, so once it's gone, use --retest {node}"
 }
 
 // The heading is followed by a checksum of the rest.
 pub const heading = "burn-in record\n"
 
-pub fn Record.of(all: [Node], program: Text?) -> Record {
-  require all.size > 0 and all.all(node => node.rules == all[0].rules)
-  claim result.rules == all[0].rules and result.program == program
-  claim result.entries == all.map(node => Entry { name: node.name, history: node.history() })
+pub fn Record.of(rules: Rules, all: [Node], program: Text?) -> Record {
+  require all.all(node => node.rules == rules.for_node(node.rules.duration))
+  claim result.rules == rules and result.program == program and result.entries.size == all.size
+  claim every at, entry in result.entries {
+    entry.name == all[at].name
+      and entry.history == all[at].history()
+      and rules.for_node(entry.duration) == all[at].rules
+  }
 
-  entries = all.map(node => Entry { name: node.name, history: node.history() })
-  Record { rules: all[0].rules, program, entries }
+  entries = all.map(node => Entry {
+    name: node.name,
+    history: node.history(),
+    duration: if node.rules.duration == rules.duration { none } else { node.rules.duration },
+  })
+
+  Record { rules, program, entries }
 }
 
 // Each node as it was last saved.
@@ -57,10 +69,10 @@ pub fn Record.nodes(self) -> List<Node> {
   claim every at, node in result {
     node.name == @entries[at].name
       and node.history() == @entries[at].history
-      and node.rules == @rules
+      and node.rules == @rules.for_node(@entries[at].duration)
   }
 
-  @entries.map(entry => Node.new(entry.name, @rules, entry.history))
+  @entries.map(entry => Node.new(entry.name, @rules.for_node(entry.duration), entry.history))
 }
 
 // Every child is kept, once and in order, and they stop counting exactly if the node is retested.
@@ -85,6 +97,11 @@ pub fn Record.carry_on(
       and every entry in @entries {
         servers.any(server => server.name == entry.name)
           and (retests.has(entry.name) or not entry.history.is_stuck())
+          and every server in servers {
+            if server.name == entry.name {
+              (server.duration else rules.duration) == (entry.duration else @rules.duration)
+            }
+          }
       })
 
   // The rack is the file's, and no node gets a history but its own.
@@ -92,6 +109,7 @@ pub fn Record.carry_on(
     result.size == servers.size and every at, server in result {
       server.name == servers[at].name
         and server.profile == servers[at].profile
+        and server.duration == servers[at].duration
         and follows_from(@history_of(server.name), server.history, retests.has(server.name))
     }
   }
@@ -101,6 +119,15 @@ pub fn Record.carry_on(
   if program != @program { fail Mismatch.program(@program) }
   for entry in @entries {
     if not servers.any(server => server.name == entry.name) { fail Mismatch.missing(entry.name) }
+
+    // Its saved children were judged by this duration, and another could change its result.
+    saved = @rules.for_node(entry.duration).duration
+    if servers.any(
+      server => server.name == entry.name and rules.for_node(server.duration).duration != saved
+    ) {
+      fail Mismatch.node_duration(entry.name, saved)
+    }
+
     if entry.history.is_stuck() and not retests.has(entry.name) { fail Mismatch.stuck(entry.name) }
   }
 

@@ -1,3 +1,4 @@
+import codec
 import ./nodes { Attempt }
 import ./power { Profile }
 
@@ -7,6 +8,7 @@ const clean_run = Attempt { ending: :full_duration, ran: 20s, status: :exited(0)
 
 fn record_of(histories: [(Str, List<Attempt>)], program: Text? = none) -> Record {
   Record.of(
+    rules,
     histories.map(((name, attempts)) => Node.new(name, rules, History { attempts })),
     program,
   )
@@ -25,7 +27,7 @@ test "a record reads back with each node's result" {
 test "a child that's still running leaves nothing in the record" {
   var node = Node.new("a", rules, History { attempts: [crash] })
   node.start(0s)
-  expect Record.of([node], none) == record_of([("a", [crash])])
+  expect Record.of(rules, [node], none) == record_of([("a", [crash])])
 }
 
 test "a record that's cut short anywhere, or has more at its end, is refused" {
@@ -63,6 +65,65 @@ test "a node whose child outlived its kill has to be retested" {
   expect stuck.carry_on(rack, rules, none, ["b"]) fails :stuck("a")
   expect stuck.carry_on(rack, rules, none, ["a"])[0].history
     == History { before_retest: stuck.entries[0].history.attempts }
+}
+
+// a has passed after 5 seconds, and b is owed a restart of a minute.
+fn uneven() -> Record {
+  passed = History { attempts: [Attempt { ..clean_run, ran: 5s }] }
+  a = Node.new("a", rules.for_node(5s), passed)
+  b = Node.new("b", rules.for_node(1m), History { attempts: [crash] })
+  Record.of(rules, [a, b, Node.new("c", rules)], none)
+}
+
+fn uneven_rack(a: Period?, b: Period?, c: Period?) -> List<Server> {
+  durations: List<Period?> = [a, b, c, 1h]
+  servers = rack_of(["a", "b", "c", "new"])
+  List.filled_by(4, at => Server { ..servers[at], duration: durations[at] })
+}
+
+test "a record keeps each node's duration, and so a pass that's shorter than the rack's" {
+  expect decode(uneven().encode()).nodes().map(node => (node.rules.duration, node.phase))
+    == [(5s, :passed), (1m, :resuming), (20s, :waiting)]
+}
+
+test "a recorded node has to keep its duration, even if it's retested or never started" {
+  retests: List<Text> = if each(true, false) { ["a", "b", "c"] } else { [] }
+  saved = uneven()
+  expect saved.carry_on(
+    uneven_rack(each(none, 4s, 6s), 1m, none),
+    rules,
+    none,
+    retests,
+  ) fails :node_duration("a", 5s)
+  expect saved.carry_on(uneven_rack(5s, none, none), rules, none, retests) fails :node_duration(
+    "b",
+    1m,
+  )
+  expect saved.carry_on(uneven_rack(5s, 1m, 5s), rules, none, retests) fails :node_duration(
+    "c",
+    20s,
+  )
+}
+
+test "a duration that repeats the rack's is the same as none, and a new node may have any" {
+  rack = uneven_rack(5s, 60s, each(none, 20s))
+  expect uneven().carry_on(rack, rules, none, []).map(server => server.duration)
+    == rack.map(server => server.duration)
+}
+
+// This was saved before a node could have its own duration. It was made with --duration 1s.
+const earlier_record = [
+  "6275726e2d696e207265636f72640aa06638c5832f274f5babed83add2e2d3abe61a40420f001b80c3c901e0a2",
+  "02df30aecb416182731bb32ea103c5410957a4cdc0dd9e1a45450fc142f00060416282731bb32ea103c5410957",
+  "a4cdc0ac63191802c142f00160",
+]
+
+test "an earlier version's record still opens, and each node has the record's duration" {
+  saved = decode(codec.from_hex(earlier_record.join("")) else panic("it's hex"))
+  expect saved.nodes().map(node => (node.name, node.rules.duration, node.phase))
+    == [("a", 1s, :passed), ("b", 1s, :failed)]
+  expect saved.carry_on(rack_of(["a", "b"]), saved.rules, none, []).map(server => server.history)
+    == saved.entries.map(entry => entry.history)
 }
 
 data Forged is Bytes { rules: Rules, program: Text?, entries: List<Entry> }

@@ -5,7 +5,8 @@ with Fs, Disk, FileInfo, FileControl = FakeDisk.new()
 
 // Records that can be told apart by their node's name.
 fn version(name: Str) -> Record {
-  Record.of([Node.new(name, Rules { duration: 1s, restarts: 0, hang_after: 1s })], none)
+  rules = Rules { duration: 1s, restarts: 0, hang_after: 1s }
+  Record.of(rules, [Node.new(name, rules)], none)
 }
 
 fn saved_as(name: Str) -> RecordFile {

@@ -55,7 +55,9 @@ pub fn Runner.save(edit self) {
         == (old @burn_in.nodes).map(node => node.history())
   }
 
-  if edit @record is some(file) { file.save(Record.of(@burn_in.nodes, @program.as_typed())) }
+  if edit @record is some(file) {
+    file.save(Record.of(@burn_in.rules, @burn_in.nodes, @program.as_typed()))
+  }
 }
 
 // Kills any children that are left, and returns what became of each node.
