@@ -61,7 +61,7 @@ type Action =
 
 data Run {
   breaker: Watts,            // the most that the rack may draw
-  duration: Period,          // how long each node has to run under stress
+  duration: Period,          // how long a node has to run, unless the rack file says
   restarts: Size = 2,        // how often a failed node is restarted
   hang_after: Period = 30s,  // how long a child may be silent, or take to exit
   stress: cli.Setting?,      // a stress program to run in place of the simulated nodes

@@ -58,6 +58,45 @@ test "by default a child may be silent for 30 seconds, and a node gets 2 restart
   })
 }
 
+test "a node's own duration takes the place of --duration, for each of its children"
+    with scenarios {
+  with_tool(() => {
+    scenarios.write_file(
+      "mixed.csv",
+      """
+        name,duration,idle,surge,stress,ramp,faults
+        long,30s,1,2,2,0s,crash@25s crash@29s
+        short,2s,1,2,2,0s,crash@1s crash@5s
+        plain,,1,2,2,0s,crash@9s crash@15s
+        """,
+    )
+    expect run_command("run mixed.csv --breaker 6 --duration 10s").stdout == """
+      NODE   RESULT  RESTARTS  CHILDREN
+      long   passed         2  ended early after 25s: exit code 1
+                               ended early after 29s: exit code 1
+                               ran the full duration: exit code 0
+      short  passed         1  ended early after 1s: exit code 1
+                               ran the full duration: exit code 0
+      plain  passed         1  ended early after 9s: exit code 1
+                               ran the full duration: exit code 0
+      3 passed, 0 failed
+
+      """
+  })
+}
+
+test "the rack file takes the same durations as --duration" with scenarios {
+  text = each("1.5s", "1m2s", "PT2S", "2sec", "1us", "0.1us", "0", "0s", "-1s", "+1s", "2", "1s1m")
+  with_tool(() => {
+    scenarios.write_file("plain.csv", "name,idle,surge,stress,ramp\na,1,2,2,0s\n")
+    scenarios.write_file("own.csv", "name,idle,surge,stress,ramp,duration\na,1,2,2,0s,{text}\n")
+    by_option = run_command("run plain.csv --breaker 2 --duration={text}")
+    by_column = run_command("run own.csv --breaker 2 --duration 1h")
+    expect by_column.exit_code == by_option.exit_code and by_column.stdout == by_option.stdout
+    expect by_column.exit_code == 2 or by_column.stderr == by_option.stderr
+  })
+}
+
 test "Ctrl-C ends the run with the list so far" with scenarios {
   with_tool(() => {
     process = start_command("run rack.csv --breaker 700 --duration 10s")

@@ -3,6 +3,7 @@ import csv
 import time
 import ./burn_in { Server }
 import ./faults { Fault }
+import ./nodes { Period }
 import ./power { Profile, Watts }
 
 // `faults` has a list for each server, whose first item is for its first child, and so on.
@@ -10,7 +11,16 @@ pub data Rack { servers: List<Server>, faults: List<List<Fault>> }
 
 pub data InvalidRack { message: Text }
 
-data Row { name: Name, idle: Watts, surge: Watts, stress: Watts, ramp: Text, faults: Text = "" }
+data Row {
+  name: Name,
+  idle: Watts,
+  surge: Watts,
+  stress: Watts,
+  ramp: Text,
+  duration: Text = "",
+  faults: Text = "",
+}
+
 Row is csv.Csv
 
 // A name is shown on a terminal, and is an argument of the stress program.
@@ -38,6 +48,16 @@ fn Row.profile(self, line: Int) -> Profile {
   fail invalid(line, "ramp must be a length of time, such as 30s")
 }
 
+fn Row.own_duration(self, line: Int) -> Period? {
+  // Only a blank cell leaves the node with the rack's duration.
+  claim if succeeds { (result is none) == @duration.is_empty() }
+  claim if succeeds and result is some(own) { time.parse_duration(@duration) == own }
+
+  if @duration.is_empty() { return none }
+  if time.parse_duration(@duration) is some(duration) and duration > 0s { return duration }
+  fail invalid(line, "duration must be a length of time above zero, such as 4h")
+}
+
 fn Row.fault_list(self, line: Int) -> List<Fault> {
   @faults.words().map(word => {
     Fault.read(word) else fail invalid(line, "each fault must be crash@TIME or hang@TIME")
@@ -45,13 +65,18 @@ fn Row.fault_list(self, line: Int) -> List<Fault> {
 }
 
 fn read_rows(text: Str) -> Rack {
-  options = csv.RecordOptions { allow_missing: ["faults"], trim_cells: true }
+  options = csv.RecordOptions { allow_missing: ["duration", "faults"], trim_cells: true }
   var reader = csv.named_reader(text, ',')
   var rack = Rack { servers: [], faults: [] }, names = Set<Text>()
   while reader.next() {
     row = reader.decode<Row>(options)
     if not names.add(row.name) { fail invalid(reader.line, "{row.name} is listed twice") }
-    rack.servers.push(Server { name: row.name, profile: row.profile(reader.line) })
+    rack.servers.push(Server {
+      name: row.name,
+      profile: row.profile(reader.line),
+      duration: row.own_duration(reader.line),
+    })
+
     rack.faults.push(row.fault_list(reader.line))
   }
 

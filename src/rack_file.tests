@@ -16,6 +16,19 @@ test "each node has its own faults" {
   expect rack.faults.map(list => list.map(fault => "{fault}")) == [["crash@1s", "hang@120s"], []]
 }
 
+const with_durations = "name,idle,surge,stress,ramp, duration\n"
+
+test "each node may have its own duration, and a blank cell has none" {
+  rack = parse("{with_durations}a,1,2,3,0s, 24h\nb,1,2,3,0s,\nc,1,2,3,0s,  \nd,1,2,3,0s,1m30.5s\n")
+  expect rack.servers.map(server => server.duration) == [24h, none, none, 90500ms]
+}
+
+test "a duration that isn't a length of time above zero is refused, with its line" {
+  cell = each("0s", "0", "-1s", "24", "soon", "0.1us", "99999999999999999999h")
+  expect problem_with("{with_durations}a,1,2,3,0s,1s\n\nb,1,2,3,0s,{cell}\n")
+    == "line 4: duration must be a length of time above zero, such as 4h"
+}
+
 table Mistake    | rows: Str                  | message: Str {
   no_nodes       | ""                         | "there are no nodes"
   repeated       | "a,1,2,3,1s,\na,1,2,3,1s," | "line 3: a is listed twice"

@@ -161,6 +161,54 @@ test "a run is refused if its options don't go with the record" {
   })
 }
 
+// web's is shorter than --duration, and cache's is longer.
+fn with_durations(web_duration: Str, cache_duration: Str) -> Text {
+  "duration,{header}{web_duration},{web}{cache_duration},{cache},{db}"
+}
+
+test "a run carries on with each node's own duration, and is refused if one has changed" {
+  with_tool(() => {
+    write_file("rack.csv", with_durations("2s", "1m"))
+    interrupt(command, 30s, each(Stop.all))
+    expect starts() == "web cache cache"
+    expect run_command("report rec").stdout.ends_with("1 passed, 0 failed, 2 unfinished\n")
+
+    write_file("rack.csv", header + web + cache + db)
+    expect_refusal(command, "rec: it was made with a duration of 2s for web")
+    write_file("rack.csv", with_durations("2s", "2s"))
+    expect_refusal(command, "a duration of 60s for cache")
+    expect_refusal("{command} --retest cache", "a duration of 60s for cache")
+
+    write_file("rack.csv", with_durations("2000ms", "60s"))
+    process = start_command(command)
+    wait(59s)
+    expect starts() == "web cache cache cache"
+    expect process.wait_for_exit(1h) == 1 and process.stdout() == whole_run
+    expect run_command("report rec").stdout == whole_run
+  })
+}
+
+test "a pass isn't kept for a node that's now given longer" {
+  with_tool(() => {
+    _ = run_command(command)
+    write_file("rack.csv", with_durations("24h", ""))
+    expect_refusal(command, "a duration of 10s for web")
+    write_file("rack.csv", with_durations("10s", ""))
+    expect run_command(command).stdout == whole_run
+  })
+}
+
+test "--duration has to match the record, even if no node uses it" {
+  with_tool(() => {
+    write_file("rack.csv", "duration,{header}2s,{web}")
+    for _ in 0..2 {
+      expect run_command(command).exit_code == 0 and starts() == "web"
+    }
+
+    expect_refusal("run rack.csv --breaker 700 --duration 2s --record rec", "--duration 10s")
+  })
+}
+
 test "the stress program is compared as it was typed" {
   with_tool(() => {
     for name in ["burn", "./burn"] { Exec.register(name, Script {}) }
