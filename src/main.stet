@@ -129,11 +129,14 @@ fn prepare(file: cli.File, options: Run) -> Runner {
 
 fn prepare_with_record(path: Path, rack: [Server], options: Run, program: Program) -> Runner {
   // Nothing is saved unless the record and the rack have both been accepted. What's saved then has
-  // the histories that were carried over, and the run doesn't begin without it.
+  // the histories that were carried over and each node's duration, and the run doesn't begin
+  // without it.
   claim before RecordFile.save_or_undo(_, saved) {
     last plan(planned, _) returned _
       and saved.entries.map(entry => entry.name) == planned.map(server => server.name)
       and saved.entries.map(entry => entry.history) == planned.map(server => server.history)
+      and saved.entries.map(entry => entry.duration else saved.rules.duration)
+        == planned.map(server => server.duration else options.duration)
   }
 
   claim before plan(planned, _) {
@@ -173,6 +176,12 @@ fn file_problem(failure: io.Error) -> Text {
 }
 
 fn plan(servers: [Server], options: Run) -> BurnIn {
+  // Each node runs for its own duration if it has one, and otherwise for --duration.
+  claim if succeeds {
+    result.nodes.map(node => node.rules.duration)
+      == servers.map(server => server.duration else options.duration)
+  }
+
   breaker = options.breaker
   BurnIn.new(servers, breaker, options.rules()) catch e {
     fail Refusal {

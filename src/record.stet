@@ -2,7 +2,7 @@
 import bytes { Bytes }
 import crc
 import ./burn_in { Server }
-import ./nodes { History, Node, Period, Rules }
+import ./nodes { History, Node, Period, Rules, is_clean_run }
 
 // It only has a duration if the node's differs from the record's.
 pub data Entry { name: Text, history: History, duration: Period? = none }
@@ -138,6 +138,26 @@ pub fn Record.carry_on(
       history: if retests.has(server.name) { history.retested() } else { history },
     }
   })
+}
+
+// Whatever durations the next run asks for, it's refused or it agrees on who has passed. So no pass
+// is lost, and none stands for a longer burn-in than the node had.
+pub proof fn passes_are_kept(
+  saved: Record,
+  servers: [Server],
+  rules: Rules,
+  program: Text?,
+  retests: [Text],
+) {
+  claim if (saved.carry_on(servers, rules, program, retests) catch _ { none }) is some(carried) {
+    every server in carried, node in saved.nodes() {
+      if node.name == server.name {
+        (node.phase is :passed) == node.attempts.any(
+          attempt => is_clean_run(attempt, server.duration else rules.duration)
+        )
+      }
+    }
+  }
 }
 
 // A node that isn't in the record has none.

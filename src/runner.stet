@@ -46,13 +46,16 @@ pub fn Runner.new(
   }
 }
 
-// Saves every node's history, if the run has a record.
+// Saves every node's history and duration, if the run has a record.
 pub fn Runner.save(edit self) {
   claim if @record is not none { RecordFile.save called }
   claim before RecordFile.save(_, saved) {
     saved.entries.map(entry => entry.name) == (old @burn_in.nodes).map(node => node.name)
       and saved.entries.map(entry => entry.history)
         == (old @burn_in.nodes).map(node => node.history())
+      and saved.rules == old @burn_in.rules
+      and saved.entries.map(entry => saved.rules.for_node(entry.duration))
+        == (old @burn_in.nodes).map(node => node.rules)
   }
 
   if edit @record is some(file) {
