@@ -30,7 +30,7 @@ The final list goes to standard output, even after Ctrl-C:
 | Option | Meaning |
 |-|-|
 | `--breaker WATTS` | The most that the rack may draw |
-| `--duration TIME` | How long each node has to run, as in `90s` or `4h` |
+| `--duration TIME` | How long a node has to run, as in `90s` or `4h`, unless the rack file gives it its own |
 | `--restarts N` | How often a failed node is restarted (2 by default) |
 | `--hang-after TIME` | How long a child may be silent, or take to exit (30s by default) |
 | `--stress PROGRAM` | A stress program to run in place of the simulated nodes |
@@ -58,7 +58,8 @@ Ctrl-C, a kill or a power cut, run the same command to carry on. Nodes are match
 - A node that's owed a restart goes ahead of every fresh start. A node that's new starts fresh.
 
 The breaker, `--hang-after`, the power figures and the rows' order may change between runs. **If you
-remove a node from the rack, keep its row and give it 0 W** for idle, surge and stress.
+remove a node from the rack, keep its row and give it 0 W** for idle, surge and stress. If it hadn't
+finished, it's still run like any other node, so its stress program decides its result.
 
 `--retest NODE` starts a node again from attempt 1, with all its restarts. Its earlier rows stay, each
 beginning "before retest: ", and don't count. To carry on an interrupted retest, leave the option out,
@@ -73,6 +74,7 @@ A run is refused, with the record left as it was, if:
 - it can't be read or written. Each save makes a new file, so its folder has to be writable too;
 - `--duration`, `--restarts` or `--stress` differs from the record's. The program is compared as typed;
 - a recorded node isn't in the rack file;
+- a recorded node's duration differs from the record's, even if `--retest` names that node;
 - a node's child outlived its kill, and `--retest` doesn't name that node. Make sure that it's gone;
 - `--retest` comes without an existing record, or names a node that isn't in the rack file.
 
@@ -90,12 +92,22 @@ It's CSV, with a header and a row for each node.
 | `name` | The node's name |
 | `idle`, `surge`, `stress` | All that the node draws in each state, in whole watts |
 | `ramp` | How long the surge lasts, as in `30s` |
+| `duration` | Optional. How long this node has to run, in place of `--duration`. It's written the same way, and may be longer or shorter. With a blank cell, the node uses `--duration` |
 | `faults` | Optional. How the simulated node goes wrong: with `crash@3s hang@1m`, its first child crashes after 3 seconds, its second hangs after a minute, and the rest are healthy |
+
+With `--duration 4h`, which is always required, each child of gpu-1 has to run for 24 hours, and each of
+web-1's for 4. A node's bar in the live table fills over its own duration.
+
+    name,  idle, surge, stress, ramp, duration
+    gpu-1, 400,  3400,  2400,   60s,  24h
+    web-1, 100,  480,   350,    30s,
+
+A duration that isn't a length of time above zero refuses the rack, with the line's number.
 
 ## Your own stress program
 It's run as `PROGRAM NODE ATTEMPT`, and `faults` is then ignored. It has to print to standard output
-when it begins, and then at least every `--hang-after`, to the end. At its first output after the
-full duration it gets SIGTERM, and has to exit with 0. examples/stress.sh is an outline:
+when it begins, and then at least every `--hang-after`, to the end. At its first output after its
+node's full duration it gets SIGTERM, and has to exit with 0. examples/stress.sh is an outline:
 
     tmp/main run examples/rack.csv --breaker 3900 --duration 10s --stress examples/stress.sh
 
@@ -132,6 +144,8 @@ a node's power is released when its child's exit is seen.
   node waiting, or still owed its restart. No node is then admitted until a child's exit is seen.
 
 **Passes and hangs**
+- Once the rack file has been read, each node's duration is its own if it has one, and otherwise
+  `--duration`. It stays so through every restart, and it's the "full duration" below.
 - A node is given the result "passed" exactly if a child was recorded as running the full duration,
   and then exited with 0. The exit code is only 0 if every node passed.
 - Each output that's read adds at most `--hang-after` to the time that a child can be credited with,
@@ -154,13 +168,15 @@ a node's power is released when its child's exit is seen.
   statuses, after those from before a retest. Laying the rows out as text is only tested.
 
 **The record**
-- What's saved has every node's name and all of its ended children. A save is tried after each child's
-  end and before that's logged, and again when the run ends.
+- What's saved has every node's name, its duration and all of its ended children. A save is tried after
+  each child's end and before that's logged, and again when the run ends.
 - A record's bytes read back as the same record. A node that's carried on from its saved children has
   the result that it had, and if it had none, it gets none.
-- A record is accepted exactly if the duration, restarts and program are the same, all of its nodes are
-  in the rack file, and any stuck one is retested. Each node then gets the children saved under its
-  name. They stop counting exactly if it's retested. That names are unique is only tested.
+- A record is accepted exactly if `--duration`, the restarts and the program are the same, all of its
+  nodes are in the rack file with the durations that they had, and any stuck one is retested. Each node
+  then gets the children saved under its name. They stop counting exactly if it's retested. That names
+  are unique is only tested.
+- If a record is accepted, none of its passes is shorter than the duration that the node now has.
 - That's saved before the run begins, and nothing is saved unless the record and the rack were accepted.
 - A new file is written, synced and locked before it gets the record's name, and a save only succeeds
   once its folder is synced too. That this survives a power cut is only tested.
@@ -197,7 +213,9 @@ for each event, including when it's carried on. If not, the program panics.
 - That an exit is taken in even if another process has the child's output open.
 - That 400 healthy nodes pass with only 1,024 open files, and that the run ends if a start fails with
   no child running.
-- That a healthy child is asked to exit at its next output, even if it prints without a break.
+- That a healthy child is asked to exit at its next output, even if it prints without a break, and
+  whatever the other nodes' durations are. test/durations.sh tries a mix of them with real processes.
+- That a record from before there was a `duration` column still opens.
 - The order of the starts, and that a node starts as soon as there's room beside running children.
 - The options and their defaults, reading the rack file, the final list's totals, and the text of the
   log and the live table.
