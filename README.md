@@ -123,6 +123,9 @@ rule has two limits:
 a node's power is released when its child's exit is seen.
 
 ## What's proved
+Reading the options and the rack file, and handing them to the proved code, is only tested. The proofs
+don't rule out a panic, and they take the system's word for what each child printed and how it ended.
+
 **The breaker**
 - For any schedule and any candidate start, a start that's admitted keeps the predicted draw within
   the limit at every instant from then on, however long its surge lasts. The admission function only
@@ -144,19 +147,22 @@ a node's power is released when its child's exit is seen.
   node waiting, or still owed its restart. No node is then admitted until a child's exit is seen.
 
 **Passes and hangs**
-- Once the rack file has been read, each node's duration is its own if it has one, and otherwise
-  `--duration`. It stays so through every restart, and it's the "full duration" below.
+- A node's full duration is its own if it has one, and otherwise `--duration`. It stays so through
+  every restart.
 - A node is given the result "passed" exactly if a child was recorded as running the full duration,
   and then exited with 0. The exit code is only 0 if every node passed.
-- Each output that's read adds at most `--hang-after` to the time that a child can be credited with,
-  however late it's read, and nothing else adds to it. A child that's heard in time loses none.
-- Only a child's own standard output counts as a sign of life. When a child is checked, it's killed
-  exactly if its deadline has passed. It's never killed for silence unless its pipe was just found
-  empty. That it's checked on time, by the right clock, is only tested.
-- A child is only asked to exit once it's been heard from after its full duration. That output only
-  counts if, since the duration was seen to be over, its pipe was found empty or was read once before.
-  The first output that counts is enough, if it's heard in time. That this leaves out all that was
-  printed earlier is only tested, with pauses and with real processes.
+- A child only earns burn-in time by printing to its standard output, and each output earns at most
+  `--hang-after`, however late it's read. A child that's heard from in time loses none.
+- A check kills a child as hung exactly if it has gone unheard for `--hang-after`, or has taken that
+  long to exit. It's only killed for silence if its standard output was just found to have nothing
+  waiting. That the checks come on time, by the right clock, is only tested.
+- That doesn't prove that the child was at fault. **If the orchestrator is held up, as by Ctrl-Z or
+  Ctrl-S, a healthy child can be killed as hung.** That's been seen when a child writes about 100 KB
+  meanwhile, to standard error or as it exits (REVIEWS.md).
+- The orchestrator only decides to ask a child to exit once it has heard from it after its full
+  duration. The first such output is enough, if it's heard in time. Two things are only tested: that
+  older output isn't mistaken for it (see "Your own stress program"), and that SIGTERM is then sent to
+  that child, and at no other time.
 
 **Exit statuses**
 - Each exit that the event loop takes in is recorded for its own node, with the code or signal that
@@ -172,25 +178,25 @@ a node's power is released when its child's exit is seen.
   each child's end and before that's logged, and again when the run ends.
 - A record's bytes read back as the same record. A node that's carried on from its saved children has
   the result that it had, and if it had none, it gets none.
-- A record is accepted exactly if `--duration`, the restarts and the program are the same, all of its
-  nodes are in the rack file with the durations that they had, and any stuck one is retested. Each node
-  then gets the children saved under its name. They stop counting exactly if it's retested. That names
-  are unique is only tested.
+- A record that has been read is accepted exactly if `--duration`, `--restarts` and `--stress` are the
+  same, all of its nodes are in the rack file with the durations that they had, and any node whose
+  child outlived its kill is retested.
+- Each node then gets the children saved under its name. They stop counting exactly if it's retested.
+  That names are unique is only tested.
 - If a record is accepted, none of its passes is shorter than the duration that the node now has.
-- That's saved before the run begins, and nothing is saved unless the record and the rack were accepted.
-- A new file is written, synced and locked before it gets the record's name, and a save only succeeds
-  once its folder is synced too. That this survives a power cut is only tested.
+- The record is saved before the run begins, and only if it and the rack were both accepted.
+- A new file is written, synced and locked before it gets the record's name. The record only counts as
+  replaced once its folder is synced too.
 - `report` changes no file, starts no program, and only exits with 0 if every saved node passed.
+- The rest of the file's handling is only tested: that an existing record is found and read, that each
+  save really puts the record in the file or reports that it failed, and that it survives a power cut.
 
 **Progress**
 - A rack that has been read is refused for its power exactly if some node couldn't run even with the
   rest idle.
-- Whenever no child is left, not even a stuck one, and some node isn't done, a node is admitted when
-  the event loop asks, unless a start has failed since the last exit. That the loop keeps asking until
-  the end is only tested.
-
-The proofs are about calls that return, so they don't rule out a panic. They take the system's word
-for what each child printed and how it ended.
+- If no child is left, not even one that outlived its kill, and some node isn't done, a node is admitted
+  when the event loop asks, unless a start has failed since the last exit. That the loop keeps asking
+  until the end is only tested.
 
 ## What's checked at run time
 That the clock doesn't go back, that a node has one child at a time, and that it's in the right state
@@ -201,15 +207,16 @@ for each event, including when it's carried on. If not, the program panics.
   the live processes, under generated racks, delays and kills. At every step it checks the draw, and
   that there's room for each failed node's stress draw. Their logs are checked for a fresh start that
   went ahead of a restart.
-- That a signal or a suspension doesn't fail a healthy node, and that no child outlives the run.
-  test/run.sh tries those with real processes, and suspends a rack of 250.
+- That a signal, a suspension or a slow save doesn't fail a healthy node, apart from the holdups under
+  "Passes and hangs", and that no child outlives the run. test/run.sh tries signals with real processes,
+  and suspends a rack of 250.
 - That a burn-in or a retest ends as one run would, after Ctrl-C, kills and power cuts at generated
   moments, and that no saved exit is lost when the disk or the power fails at each step of a save.
   test/interruptions.sh tries real signals, including one that also reaches the children.
 - That a record which is cut short or has a bit changed is refused, that a second run is kept out, and
   that a refused run leaves the record as it was. If a disk fails just as the first save is finished,
   the old record is put back, unless that fails too.
-- That a failed save is logged and tried again, and that a slow one fails no healthy node.
+- That a failed save is logged and tried again.
 - That an exit is taken in even if another process has the child's output open.
 - That 400 healthy nodes pass with only 1,024 open files, and that the run ends if a start fails with
   no child running.
@@ -217,5 +224,4 @@ for each event, including when it's carried on. If not, the program panics.
   whatever the other nodes' durations are. test/durations.sh tries a mix of them with real processes.
 - That a record from before there was a `duration` column still opens.
 - The order of the starts, and that a node starts as soon as there's room beside running children.
-- The options and their defaults, reading the rack file, the final list's totals, and the text of the
-  log and the live table.
+- The options' defaults, the final list's totals, and the text of the log and the live table.
