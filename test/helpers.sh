@@ -30,3 +30,25 @@ is_gone() { ! grep -qs '^State:.[^Z]' "/proc/$1/status"; }
 
 # Whether the log in the file err shows that this many children have printed something.
 have_begun() { [ "$(grep -c '^info: surge' err)" -ge "$1" ]; }
+
+# Gives the rack a node with this name, whose script is on standard input.
+add_node() {
+  [ -e rack.csv ] || echo name,idle,surge,stress,ramp > rack.csv
+  echo "$1,100,500,300,200ms" >> rack.csv
+  cat > "$1"
+}
+
+# Each argument is a command, which is run in a folder of its own. Exits with 1 if any of them fails.
+run_side_by_side() {
+  pids=
+  for case; do
+    mkdir "$case"
+    (cd "$case"; $case) > "$case.log" 2>&1 &
+    pids="$pids $!"
+  done
+
+  failed=0
+  for pid in $pids; do wait "$pid" || failed=1; done
+  grep '' ./*.log || true
+  exit "$failed"
+}

@@ -4,13 +4,6 @@
 set -eu
 . "$(dirname "$0")/helpers.sh"
 
-# Gives the rack a node with this name, whose script is on standard input.
-add_node() {
-  [ -e rack.csv ] || echo name,idle,surge,stress,ramp > rack.csv
-  echo "$1,100,500,300,200ms" >> rack.csv
-  cat > "$1"
-}
-
 # Takes the exit code to expect, and then more options.
 burn() {
   expected_code=$1
@@ -163,17 +156,7 @@ END
   [ "$(grep -c 'hung after' out)" = 200 ]
 }
 
-pids=
-for case in one_line_then_nothing only_errors_then_a_restart not_asked_until_it_prints \
+run_side_by_side one_line_then_nothing only_errors_then_a_restart not_asked_until_it_prints \
   exits_before_it_prints keeps_its_power_until_it_prints prints_then_exits_badly \
   prints_without_a_break closes_its_output prints_without_a_break_instead_of_exiting \
-  last_words_are_read_late; do
-  mkdir "$case"
-  (cd "$case"; "$case") > "$case.log" 2>&1 &
-  pids="$pids $!"
-done
-
-failed=0
-for pid in $pids; do wait "$pid" || failed=1; done
-grep '' ./*.log || true
-exit "$failed"
+  last_words_are_read_late
