@@ -12,6 +12,13 @@ expect_exit() {
   fi
 }
 
+# Waits for the background job $1, and checks that its exit code is $2.
+expect_exit_of() {
+  code=0
+  wait "$1" 2> /dev/null || code=$?
+  [ "$code" = "$2" ] || { echo "expected exit code $2, but got $code: $(cat out)"; exit 1; }
+}
+
 expect_text() {
   grep -qF -- "$2" "$1" || { echo "expected '$2' in $1, but got: $(cat "$1")"; exit 1; }
 }
