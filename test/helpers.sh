@@ -55,7 +55,11 @@ run_side_by_side() {
   done
 
   failed=0
-  for pid in $pids; do wait "$pid" || failed=1; done
+  for pid in $pids; do
+    wait "$pid" || { failed=1; echo "failed: $1"; }
+    shift
+  done
+
   grep '' ./*.log || true
   exit "$failed"
 }

@@ -29,45 +29,90 @@ if ! (lock_fifo); then
   exit 0
 fi
 
-# Only one of a and b has room at a time. a's first child runs the commands in $1.
+# Only one of a and b has room at a time. a's first child runs the commands in $1. Any other child
+# leaves the file overlap if that one is still there.
 write_rack() {
-  healthy="trap 'exit 0' TERM; while :; do echo beat; sleep 0.1; done"
-  echo "$healthy" | add_node a
-  echo "$healthy" | add_node b
-  echo "if [ ! -e stuck.pid ]; then echo \$\$ > stuck.pid; $1; fi; $healthy" > a
+  beat='while :; do echo beat; sleep 0.1; done'
+  cat > b <<END
+grep -qs '^State:.[^Z]' "/proc/\$(cat stuck.pid)/status" && touch overlap
+trap 'exit 0' TERM
+$beat
+END
+  { echo "if [ ! -e stuck.pid ]; then echo \$\$ > stuck.pid; $1; $beat; fi"; cat b; } > a
+  printf 'name,idle,surge,stress,ramp\na,1,5,5,0s\nb,1,5,5,0s\n' > rack.csv
 }
 
 start() {
   : > err
-  "$PROGRAM" run rack.csv --breaker 600 --duration 1s --stress sh "$@" > out 2> err &
+  "$PROGRAM" run rack.csv --breaker 6 --duration 1s --stress sh "$@" > out 2> err &
   orchestrator=$!
 }
 
-stays_stuck() {
+is_stuck() { [ -s stuck.pid ] && grep -qs '^State:.D' "/proc/$(cat stuck.pid)/status"; }
+
+# Says when a's child gets stuck, why it's killed, and whether it stays or goes 3 s after that.
+try_case() {
   lock_fifo
-  write_rack 'echo beat; : <> fifo'
-  start --hang-after 2s
-  expect_exit_of "$orchestrator" 1
-  grep -q '^a     failed             0  hung after 2.*s: no exit was seen$' out || { cat out; exit 1; }
-  expect_text out 'b     unfinished         0'
+  case $1 in
+    starting) write_rack ': <> fifo' ;;
+    running) write_rack 'echo beat; : <> fifo' ;;
+    exiting) write_rack "trap ': <> fifo' TERM" ;;
+  esac
+
+  if [ "$2" = hang ]; then
+    start --hang-after 2s --record rec
+    await grep -q '^warn: hang' err
+  else
+    start --record rec
+    await is_stuck
+    sleep 0.5
+    kill -TERM "$orchestrator"
+  fi
+
+  # While the child is there, it hasn't ended in the log or the record, and the run waits for it.
+  killed_at=$(date +%s)
+  sleep 3
+  is_stuck
+  if grep 'child=' err || "$PROGRAM" report rec | grep ': ' || is_gone "$orchestrator"; then
+    echo "the child was taken to have ended"
+    exit 1
+  fi
+
+  [ "$3" = stays ] || unlock_fifo
+  case $2-$3 in
+    hang-goes)
+      expect_exit_of "$orchestrator" 0
+      grep -q '^a     passed         1  hung after .*: signal 9$' out
+      ;;
+    signal-goes)
+      expect_exit_of "$orchestrator" 143
+      expect_text out '0 passed, 0 failed, 2 unfinished'
+      ;;
+    *-stays)
+      expect_exit_of "$orchestrator" "$([ "$2" = hang ] && echo 1 || echo 143)"
+      waited=$(($(date +%s) - killed_at))
+      [ "$waited" -ge 9 ] && [ "$waited" -le 13 ] || { echo "it waited for $waited s"; exit 1; }
+      grep -q '^a     failed             0  .*: no exit was seen$' out
+      expect_text out 'b     unfinished         0'
+
+      start --record rec
+      expect_exit_of "$orchestrator" 2
+      expect_text err 'a child of a outlived its kill'
+
+      unlock_fifo
+      await is_gone "$(cat stuck.pid)"
+      start --record rec --retest a
+      expect_exit_of "$orchestrator" 0
+      ;;
+  esac
+
+  [ ! -e overlap ] || { echo "a child was started beside the stuck one"; exit 1; }
 }
 
-is_saved_at_a_signal() {
-  lock_fifo
-  write_rack 'echo beat; : <> fifo'
-  start --record rec
-  await grep -qs '^State:.D' "/proc/$(await test -s stuck.pid; cat stuck.pid)/status"
-  kill -TERM "$orchestrator"
-  expect_exit_of "$orchestrator" 143
-  expect_text out 'no exit was seen'
+for when in starting running exiting; do
+  for cause in hang signal; do
+    set -- "$@" "try_case $when $cause stays" "try_case $when $cause goes"
+  done
+done
 
-  start --record rec
-  expect_exit_of "$orchestrator" 2
-  expect_text err 'a child of a outlived its kill'
-
-  unlock_fifo
-  start --record rec --retest a
-  expect_exit_of "$orchestrator" 0
-}
-
-run_side_by_side stays_stuck is_saved_at_a_signal
+run_side_by_side "$@"
