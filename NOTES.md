@@ -24,6 +24,7 @@
 9. A run that's refused starts nothing, and leaves its record as it was.
 10. A healthy child is asked to exit at its first output after its own node's duration, whatever the
     other nodes' durations are.
+11. A child that's still there keeps its power, isn't replaced, and is never listed as having ended.
 
 ## Other rules
 - A rack is refused before anything starts if it's over the limit while idle, or if some node couldn't
@@ -46,7 +47,8 @@
   so it doesn't let starts go on.
 - If a child is still there 10 seconds after it was killed, its node fails with no restart, and its
   power stays reserved. This is the exception to rules 4 to 6: nodes that need that power end as
-  "unfinished", and so can those in line behind them.
+  "unfinished", and so can those in line behind them. The same goes for a killed child if the system
+  won't say for that long whether it's there.
 - SIGINT, SIGTERM and SIGHUP kill the children, and the nodes that weren't done are listed as
   "unfinished", even one whose child was just being started. Without `--record` nothing is saved, so the
   next run starts over.

@@ -40,6 +40,10 @@ The final list goes to standard output, even after Ctrl-C:
 The exit code is 0 if every node passed, 1 if any didn't, 2 if the run couldn't begin, and 3 if the
 final list couldn't be written or the record's last save failed.
 
+A child can outlive its kill, as when it's stuck in the kernel on a bad GPU. It keeps its power, and
+isn't replaced, until it has gone. If it's still there after 10 seconds, its node fails with "no exit
+was seen" and no restart, and nodes that need its power end as "unfinished".
+
 If this machine can't start a child, as when it's out of open files, the log has a `not_started` line
 with the node and the reason. That uses no attempt, isn't a restart, and has no row in the final list.
 Nothing more is started until some child has ended. If none is running, the run ends there, and the
@@ -167,6 +171,8 @@ don't rule out a panic, and they take the system's word for what each child prin
 **Exit statuses**
 - Each exit that the event loop takes in is recorded for its own node, with the code or signal that
   was seen, even if it came just as the child was killed. None is dropped or reordered afterward.
+- A child is only recorded as killed by a signal after a check that its process is gone. That the
+  check is made for the right process, and finds one that's stuck, is only tested.
 - When a recorded run is interrupted, each exit that's then seen is recorded in the same way, unless
   the child was cut short. One that had hung, earned its pass or outlived its kill never counts as cut
   short, and any other always does.
@@ -216,6 +222,8 @@ for each event, including when it's carried on. If not, the program panics.
 - That a record which is cut short or has a bit changed is refused, that a second run is kept out, and
   that a refused run leaves the record as it was. If a disk fails just as the first save is finished,
   the old record is put back, unless that fails too.
+- That a stuck child keeps its power until it has gone, or is given up on after 10 seconds.
+  test/stuck_children.sh tries real ones, which get stuck as they start, run and exit.
 - That a failed save is logged and tried again.
 - That an exit is taken in even if another process has the child's output open.
 - That 400 healthy nodes pass with only 1,024 open files, and that the run ends if a start fails with

@@ -121,10 +121,10 @@ test "a child that outlives the kill at Ctrl-C is recorded, and its node has to 
     process.signal(:int)
     expect process.wait_for_exit(11s) == 130
     expect process.stdout()
-      .contains("web    failed             0  ended early after 0s: no exit was seen")
+      .contains("web    failed             0  still there after 0s: no exit was seen")
     expect_refusal("{command} --stress burn", "a child of web outlived its kill")
     expect run_command("{command} --stress burn --retest web").stdout
-      .contains("web    failed         2  before retest: ended early after 0s: no exit was seen")
+      .contains("web    failed         2  before retest: still there after 0s: no exit was seen")
   })
 }
 

@@ -43,6 +43,8 @@ pub fn describe(attempt: Attempt) -> Text {
 
   match attempt.ending {
     :full_duration => "ran the full duration: {status}"
+    :early if attempt.status is :never_exited =>
+      "still there after {short_time(attempt.ran)}: {status}"
     :early => "ended early after {short_time(attempt.ran)}: {status}"
     :hung => "hung after {short_time(attempt.ran)}: {status}"
   }

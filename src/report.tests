@@ -17,7 +17,7 @@ test "each kind of status is spelled out" {
     NODE  RESULT  RESTARTS  CHILDREN
     a     failed         2  ended early after 0s: exit code 3
                             ended early after 0s: signal 11
-                            ended early after 0s: no exit was seen
+                            still there after 0s: no exit was seen
     0 passed, 1 failed
 
     """

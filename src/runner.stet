@@ -20,15 +20,20 @@ pub type Runner {
   children: Children<Size> = Children<Size>.new(max_queued_bytes: 0),
   // The end of what each child has written to standard error, which is logged if it fails.
   errors: Map<Size, List<u8>> = Map(),
+  // The children whose exits haven't been reported yet.
+  processes: Map<Size, ChildProcess> = Map(),
 }
+
+type ChildProcess { pid: Int, killed_at: Duration? = none }
 
 const shortest_wait = 10ms  // A wait that runs out before it's answered hears nothing.
 const signal_lag = 20ms     // A signal can be noticed later than an exit that it came with.
 const kept_error_bytes = 200
+const time_to_die = 10s  // A child that's still there this long after its kill is given up on.
 
 // By default an exit isn't reported until the child's output is closed, which is never if a process
 // outside its tree keeps it open.
-const stop_options = exec.StopOptions { read_after: 200ms }
+const stop_options = exec.StopOptions { read_after: 200ms, after_kill: time_to_die }
 
 pub fn Runner.new(
   take burn_in: BurnIn,
@@ -99,27 +104,38 @@ fn Runner.has_to_wind_down(self) -> Bool { @record is not none and tasks.is_canc
 // cut short uses no attempt, but one that outlives its kill has to be known to the next run.
 pub fn Runner.wind_down(edit self) {
   claim before BurnIn.undo_start(rack, node) {
-    last Children<Size>.next returned some(:exited(source, run))
+    last Runner.confirm_exit(_, source) returned some(status)
       and source == node
       and rack.nodes.get(node) is some(ended)
-      and ended.is_cut_short(status_of(run))
+      and ended.is_cut_short(status)
   }
 
   claim before BurnIn.end_attempt(rack, node, status) {
-    last Children<Size>.next returned some(:exited(source, run))
+    last Runner.confirm_exit(_, source) returned some(confirmed)
       and source == node
-      and status == status_of(run)
+      and status == confirmed
       and rack.nodes.get(node) is some(ended)
       and not ended.is_cut_short(status)
   }
 
+  claim before Runner.confirm_exit(_, node, status) {
+    last Children<Size>.next returned some(:exited(source, run))
+      and source == node
+      and status == status_of(run)
+  }
+
   claim after Children<Size>.next returned some(:exited(node, _)) {
+    Runner.confirm_exit(_, node) called
+  }
+
+  claim after Runner.confirm_exit(_, node) returned some(_) {
     BurnIn.end_attempt(_, node) called or BurnIn.undo_start(_, node) called
   }
 
   if @record is none { return }
+  _ = @update_clock()
   for node in 0..@burn_in.nodes.size {
-    if @burn_in.nodes[node].phase is not :killing(_) { @children.stop(node) }
+    if @burn_in.nodes[node].phase is not :killing(_) { @kill(node) }
   }
 
   while not @children.is_empty() {
@@ -127,7 +143,7 @@ pub fn Runner.wind_down(edit self) {
     _ = @update_clock()
     while @children.next() is some(event) {
       :exited(node, run) = event else continue
-      status = status_of(run)
+      status = @confirm_exit(node, status_of(run)) else continue
       if @burn_in.nodes[node].is_cut_short(status) {
         @burn_in.undo_start(node)
       } else {
@@ -160,6 +176,9 @@ fn Runner.start_next(edit self) -> Bool {
   // Each child needs an admission of its own.
   claim before exec.start(_, _) { last BurnIn.start_next returned some(_) }
   claim exec.start.calls.size <= 1
+
+  // A child is only started if `confirm_exit` would find it, should it outlive its kill.
+  claim before exec.start(_, _) { Exec.adopt_orphans returned :done }
 
   // A child that has ended may be owed a restart, so no node is admitted until its exit is in.
   claim before BurnIn.start_next(_) { last Runner.has_unheard_exit returned false }
@@ -199,14 +218,16 @@ fn Runner.start_next(edit self) -> Bool {
 
   // In a tree, the child's exit isn't reported until all that it started is gone too.
   options = exec.Start { output: :pipe, error: :pipe, group: :tree(0s) }
-  started = exec.start(@program.command(node, @burn_in.nodes[node]), options)
+  started: exec.StartResult = match Exec.adopt_orphans() {
+    :done => exec.start(@program.command(node, @burn_in.nodes[node]), options)
+    :failed(cause) => :failed(cause)
+  }
+
   reason: Text = match take started {
     :started(child) => {
+      @processes[node] = ChildProcess { pid: Exec.pid(child) }
       @log(node, :started)
-      if not @children.add(node, :started(child), stop: stop_options) {
-        panic("a node has one child at a time")
-      }
-
+      @watch(node, take child, stop_options)
       @await_response(node)
       return true
     }
@@ -229,15 +250,23 @@ fn Runner.listen(edit self, limit: Duration) {
   claim after Children<Size>.next returned some(:output(node, _)) { BurnIn.hear(_, node) called }
 
   // Each exit is recorded for its own node, with its own status, and none is made up.
-  claim before BurnIn.end_attempt(_, node, status) {
+  claim before Runner.confirm_exit(_, node, status) {
     last Children<Size>.next returned some(:exited(source, run))
       and source == node
       and status == status_of(run)
   }
 
-  claim after Children<Size>.next returned some(:exited(node, _)) {
-    BurnIn.end_attempt(_, node) called
+  claim before BurnIn.end_attempt(_, node, status) {
+    last Runner.confirm_exit(_, source) returned some(confirmed)
+      and source == node
+      and status == confirmed
   }
+
+  claim after Children<Size>.next returned some(:exited(node, _)) {
+    Runner.confirm_exit(_, node) called
+  }
+
+  claim after Runner.confirm_exit(_, node) returned some(_) { BurnIn.end_attempt(_, node) called }
 
   tasks.limit_waits(limit, () => @children.wait())
   _ = @update_clock()
@@ -245,7 +274,9 @@ fn Runner.listen(edit self, limit: Duration) {
   while not @has_to_wind_down() and @children.next() is some(event) {
     match event {
       :output(node, _) => if @burn_in.hear(node) is some(until) { @log(node, :surging(until)) }
-      :exited(node, run) => @end_attempt(node, status_of(run))
+      :exited(node, run) => if @confirm_exit(node, status_of(run)) is some(status) {
+        @end_attempt(node, status)
+      }
       :error(node, bytes) => {
         edit kept = @errors.get_or_insert(node, [])
         kept = copy (kept + bytes).last_items(kept_error_bytes)
@@ -319,6 +350,52 @@ fn status_of(run: exec.RunResult) -> Status {
   }
 }
 
+fn Runner.kill(edit self, node: Size) {
+  if edit @processes.get(node) is some(process) { process.killed_at = @burn_in.schedule.now }
+  @children.stop(node)
+}
+
+// Returns how the child ended, or none if it's still there, and will be reported again.
+//
+// The helper that watches a tree only waits a second for a child that it has killed. Then it
+// reports the kill and exits, which leaves the child to this program. So a kill is checked by
+// trying to adopt the child. One that's adopted is watched directly, and its next report is true.
+fn Runner.confirm_exit(edit self, node: Size, reported: Status) -> Status? {
+  // The helper's report of a kill only stands if the child's own process is gone.
+  claim if result is some(:killed(_)) and (old @processes).get(node) is some(process) {
+    last Exec.take_adopted(pid) returned :failed(:missing) and pid == process.pid
+  }
+
+  // No status is made up, and a child that's still there goes on being watched as this node's.
+  claim match result {
+    some(status) => status == reported or (reported is :killed(_) and status is :never_exited)
+    none => any Children<Size>.add(_, key) returned true { key == node }
+  }
+
+  process = @processes.swap_remove(node) else return reported
+  if reported is not :killed(_) { return reported }
+  deadline = (process.killed_at else @burn_in.schedule.now) + time_to_die
+  loop {
+    time_left = deadline - @update_clock()
+    match take Exec.take_adopted(process.pid) {
+      :ok(child) => {
+        @watch(node, take child, exec.StopOptions { after_kill: max(time_left, shortest_wait) })
+        @children.stop(node)
+        return none
+      }
+      :failed(:missing) => return reported
+      :failed(_) if time_left <= 0s => return Status.never_exited  // It may still be there.
+      :failed(_) => _ = tasks.uncanceled(forever, () => tasks.sleep(shortest_wait))
+    }
+  }
+}
+
+fn Runner.watch(edit self, node: Size, take child: exec.Child, options: exec.StopOptions) {
+  if not @children.add(node, :started(child), stop: options) {
+    panic("a node has one child at a time")
+  }
+}
+
 fn Runner.end_attempt(edit self, node: Size, status: Status) {
   // Each child's end is saved before it's logged.
   claim before Runner.save(_) { BurnIn.end_attempt called }
@@ -376,7 +453,7 @@ fn Runner.check_children(edit self, polled_at: Duration) {
         @await_response(node)
       }
       some(:kill) => {
-        @children.stop(node)
+        @kill(node)
         @log(node, :hung)
       }
       none => {}

@@ -209,6 +209,20 @@ test "a child that outlives its kill keeps its power from the other nodes" {
   expect a.phase == :stuck and statuses(a) == [:never_exited] and b.phase == :waiting
 }
 
+test "a killed child is looked for again if that fails, and is stuck if it can't be in 10 s" {
+  failures = each(1, 2000)
+  plan("a", [hangs(1)])
+  for _ in 0..failures { Exec.take_adopted.answer_next(:failed(:other)) }
+  [a] = burn(["a"], 500) else panic("there's one")
+  expect statuses(a) == if failures == 1 { [:killed(9), :exited(0)] } else { [:never_exited] }
+}
+
+test "no child is started if this machine couldn't show that it had outlived its kill" {
+  Exec.adopt_orphans.answer_next(:failed(:unsupported))
+  [a] = burn(["a"], 500) else panic("there's one")
+  expect Exec.calls == [] and a.phase == :waiting
+}
+
 test "canceling the run kills the children, and passes nobody" {
   nodes = tasks.limit_waits(3s, () => burn(["a", "b", "c"], 1100))
   expect starts() == "a b" and Exec.signals == [:kill, :kill]

@@ -93,6 +93,7 @@ try_case() {
       waited=$(($(date +%s) - killed_at))
       [ "$waited" -ge 9 ] && [ "$waited" -le 13 ] || { echo "it waited for $waited s"; exit 1; }
       grep -q '^a     failed             0  .*: no exit was seen$' out
+      if grep ended out; then exit 1; fi
       expect_text out 'b     unfinished         0'
 
       start --record rec
