@@ -230,11 +230,20 @@ test "canceling the run kills the children, and passes nobody" {
 }
 
 // Holds the event loop up just after one of its looks at the clock, while the children carry on.
-shared type PausingClock { reads_before: Int, pause: Duration }
+// The looks are counted from `after` the first one.
+shared type PausingClock {
+  reads_before: Int,
+  pause: Duration,
+  after: Duration = 0s,
+  began: MonotonicTime? = none,
+}
 
 PausingClock is Clock {
   fn monotonic(edit self) -> MonotonicTime {
     now = Clock.monotonic()
+    began = @began else now
+    @began = began
+    if now - began < @after { return now }
     if @reads_before == 0 { Sim.delay(@pause.ms()) }
     @reads_before -= 1
     now
@@ -399,6 +408,65 @@ test "a child that keeps printing is asked to exit, wherever a pause falls" {
     [a] = burn(["a"], 500, short_run) else panic("there's one")
     expect Exec.signals == [:term] and a.attempts[0].ending == :full_duration
   }
+}
+
+// These are more than a pipe holds, so a child has to wait for them to be read.
+fn flood() -> Text { "x".repeat(100_000) }
+
+// A healthy child floods a pipe at one of these points, and then takes most of its time to respond.
+type Flood = before_first_output | between_outputs | summary | summary_of_errors
+
+fn flooding_child(when: Flood) -> Script {
+  burst: List<ScriptStep> = [
+    :sleep(500ms),
+    if when is :summary { :stdout(flood()) } else { :stderr(flood()) },
+    :sleep(2s),
+  ]
+  steps = match when {
+    :before_first_output => burst + heartbeats(100)
+    :between_outputs => heartbeats(1)[..1] + burst + heartbeats(100)
+    :summary | :summary_of_errors =>
+      [ScriptStep.stdout("alive\n"), :sleep(100ms), :stdout("alive\n")] + burst
+  }
+
+  Script { steps, ignores_signals: when is :summary | :summary_of_errors }
+}
+
+type Tenths = u8 where it <= 30
+type Reads = u8 where it <= 8
+
+test "no pause makes a child that fills a pipe look hung, wherever it falls" (
+  at: Tenths,
+  reads_before: Reads,
+  tenths_paused: u8,
+) {
+  sim.set_max_delay(0ms)
+  when = each(Flood.all)
+  plan("a", [flooding_child(when)])
+  duration = if when is :summary | :summary_of_errors { 50ms } else { 3s }
+  with Clock = PausingClock { after: 100ms * at, reads_before, pause: 100ms * tenths_paused } {
+    [a] = burn(["a"], 500, Rules { ..rules, duration, restarts: 0 }) else panic("there's one")
+    expect not Exec.signals.has(:kill) and a.attempts[0].ending != :hung
+  }
+}
+
+test "whatever a hung child writes to standard error, it's killed in time after a pause" (
+  at: Tenths,
+  reads_before: Reads,
+  tenths_paused: u8,
+) {
+  sim.set_max_delay(0ms)
+  var steps = heartbeats(each(0, 1))
+  noise = each("", "retrying\n", flood())
+  for _ in 0..60 { steps.extend([:stderr(noise), :sleep(500ms)]) }
+  plan("a", [Script { steps: steps + [:sleep(1000h)] }])
+  (began, pause) = (Clock.monotonic(), 100ms * tenths_paused)
+  with Clock = PausingClock { after: 100ms * at, reads_before, pause } {
+    [a] = burn(["a"], 500, Rules { ..rules, restarts: 0 }) else panic("there's one")
+    expect Exec.signals == [:kill] and a.attempts[0].ending == :hung
+  }
+
+  expect Clock.monotonic() - began < pause + rules.hang_after + 100ms
 }
 
 // On 600 W, b fits once a's surge is over, and a then can't restart until b has finished.
