@@ -4,6 +4,8 @@
 - May a recorded node's duration change if it's retested, or if none of its children has ended? Today
   the run is refused, as it is for another `--duration`. So a mistyped duration can only be mended by
   starting a new record.
+- Should a short holdup count toward the duration of a child that was blocked on a full pipe? Today it
+  does if the child is heard again within `--hang-after`, as any other silence that short does.
 
 ## Rules that must always hold
 1. The breaker never trips: the predicted draw, surges and finished nodes included, is within the limit
@@ -25,6 +27,7 @@
 10. A healthy child is asked to exit at its first output after its own node's duration, whatever the
     other nodes' durations are.
 11. A child that's still there keeps its power, isn't replaced, and is never listed as having ended.
+12. Pausing the orchestrator never fails a healthy node, and never earns a node a pass.
 
 ## Other rules
 - A rack is refused before anything starts if it's over the limit while idle, or if some node couldn't
@@ -67,8 +70,8 @@
   takes its place, that's left alone, and saves fail.
 - A retest takes the technician's word that a child that outlived its kill is gone.
 - Holding the orchestrator up, as with Ctrl-Z, Ctrl-S, a slow save or a log that nobody reads, doesn't
-  suspend the children or make them count as hung. But if a child goes unheard for `--hang-after` or
-  longer that way, none of that time counts toward its duration.
+  suspend the children. If a child goes unheard for `--hang-after` or longer that way, none of that time
+  counts toward its duration.
 - The time in "ended early after" runs until the exit was read, so it can include such a holdup.
 - If another process still has a child's output open, its exit is taken 200 ms late, and no node
   starts meanwhile.

@@ -123,6 +123,11 @@ rule has two limits:
 - Only one read, of up to 64 KB, is taken to be old. That's all that a pipe normally holds, but older
   output can count if the pipe is bigger, or if the output was held in a buffer on its way there.
 
+If the orchestrator is held up, as by Ctrl-Z or Ctrl-S, a child that writes much may block on a full
+pipe. So one that wrote anything meanwhile, to either stream, gets that time back to print or to exit in,
+apart from the first 0.1 s. It never has more than `--hang-after` from the holdup's end. Standard error
+still isn't a sign of life.
+
 **A worker that can't be killed, as under sudo, may go on drawing power that isn't predicted,** since
 a node's power is released when its child's exit is seen.
 
@@ -158,11 +163,12 @@ don't rule out a panic, and they take the system's word for what each child prin
 - A child only earns burn-in time by printing to its standard output, and each output earns at most
   `--hang-after`, however late it's read. A child that's heard from in time loses none.
 - A check kills a child as hung exactly if it has gone unheard for `--hang-after`, or has taken that
-  long to exit. It's only killed for silence if its standard output was just found to have nothing
-  waiting. That the checks come on time, by the right clock, is only tested.
-- That doesn't prove that the child was at fault. **If the orchestrator is held up, as by Ctrl-Z or
-  Ctrl-S, a healthy child can be killed as hung.** That's been seen when a child writes about 100 KB
-  meanwhile, to standard error or as it exits (REVIEWS.md).
+  long to exit, and has used up any time that it got back for a holdup. It's only killed for silence if
+  its standard output was just found to have nothing waiting. That the checks come on time, by the right
+  clock, is only tested.
+- Giving a child time back puts its kill off by the length of the holdup, but to no more than
+  `--hang-after` from then, and earns it no burn-in. Measuring a holdup, and finding the children that
+  wrote during it, is only tested.
 - The orchestrator only decides to ask a child to exit once it has heard from it after its full
   duration. The first such output is enough, if it's heard in time. Two things are only tested: that
   older output isn't mistaken for it (see "Your own stress program"), and that SIGTERM is then sent to
@@ -213,9 +219,9 @@ for each event, including when it's carried on. If not, the program panics.
   the live processes, under generated racks, delays and kills. At every step it checks the draw, and
   that there's room for each failed node's stress draw. Their logs are checked for a fresh start that
   went ahead of a restart.
-- That a signal, a suspension or a slow save doesn't fail a healthy node, apart from the holdups under
-  "Passes and hangs", and that no child outlives the run. test/run.sh tries signals with real processes,
-  and suspends a rack of 250.
+- That a signal, a suspension or a slow save doesn't fail a healthy node, and that no child outlives the
+  run. test/run.sh tries signals with real processes, and suspends a rack of 250. test/pauses.sh suspends
+  it while real children fill their pipes.
 - That a burn-in or a retest ends as one run would, after Ctrl-C, kills and power cuts at generated
   moments, and that no saved exit is lost when the disk or the power fails at each step of a save.
   test/interruptions.sh tries real signals, including one that also reaches the children.

@@ -301,6 +301,14 @@ pub fn BurnIn.hear(edit self, node: Size) -> Duration? {
   @schedule.slots[node].surge_end()
 }
 
+// See `Node.excuse`.
+pub fn BurnIn.excuse(edit self, node: Size, held_up: Duration) {
+  require node < @nodes.size
+  claim differ_only_at(old @nodes, @nodes, node) and @nodes[node].phase == (old @nodes)[node].phase
+
+  @nodes[node].excuse(held_up, @schedule.now)
+}
+
 // See `Node.end_duration`.
 pub fn BurnIn.end_duration(edit self, node: Size, is_pipe_empty: Bool) {
   require node < @nodes.size

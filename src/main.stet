@@ -28,6 +28,8 @@ claim never uses BurnIn.end_duration except [Runner.end_durations]
 claim never uses Node.end_duration except [BurnIn.end_duration]
 claim never uses BurnIn.await_response except [Runner.start_next, Runner.check_children]
 claim never uses Node.await_response except [BurnIn.await_response]
+claim never uses BurnIn.excuse except [Runner.excuse_writers]
+claim never uses Node.excuse except [BurnIn.excuse]
 
 // A node is only failed for what its own children did: nothing but a child's end uses up an
 // attempt.

@@ -13,8 +13,8 @@ pub fn Rules.for_node(self, own_duration: Period?) -> Rules {
   Rules { ..self, duration: own_duration else @duration }
 }
 
-// A `deadline` is when the child counts as hung. Its burn-in counts from `since`, which `hear`
-// moves later to leave out time that nobody was watching.
+// A `deadline` is when the child counts as hung, unless it's excused. Its burn-in counts from
+// `since`, which `hear` moves later to leave out time that nobody was watching.
 pub type Phase =
   | waiting
   | starting(deadline: Duration)  // The child hasn't printed anything yet.
@@ -116,6 +116,8 @@ pub type Node {
   pub readonly attempts: List<Attempt> = [],
   // How many of the attempts are from earlier runs.
   pub readonly inherited: Size = 0,
+  // Its child doesn't count as hung before this. Any deadline that's set afterward is no earlier.
+  pub readonly excused_until: Duration = 0s,
 }
   // A node has passed exactly if one child ran the full duration and exited cleanly.
   claim (@phase is :passed) == @attempts.any(attempt => is_clean_run(attempt, @rules.duration))
@@ -153,6 +155,7 @@ pub type Node {
     @name == old @name and @rules == old @rules and @inherited == old @inherited
   }
   claim every method { @before_retest == old @before_retest }
+  claim every method except [excuse] { @excused_until == old @excused_until }
   // Only `end_attempt` records a child's end, or takes away a child that was started.
   claim every method except [end_attempt] { @attempts == old @attempts }
   claim every method except [end_attempt, undo_start] { @phase.has_child() or @phase == old @phase }
@@ -298,6 +301,38 @@ pub fn Node.hear(edit self, now: Duration) {
   }
 }
 
+// When the child counts as hung, unless it's heard from first.
+fn Node.hangs_at(self) -> Duration? {
+  match @phase {
+    :starting(deadline) | :running(_, deadline, _) | :finishing(_, deadline) =>
+      max(deadline, @excused_until)
+    :waiting | :killing(_) | :restarting | :resuming | :passed | :failed | :stuck => none
+  }
+}
+
+// This program was held up, and the child may have been blocked on a full pipe for all that time.
+// It gets the time back to respond in, but isn't taken to have shown life.
+pub fn Node.excuse(edit self, held_up: Duration, now: Duration) {
+  claim @phase == old @phase
+
+  // It gets back all of that time and no more, and has at most `hang_after` from now.
+  claim every at: Duration {
+    if has_missed_deadline(old self, at) and held_up >= 0s {
+      has_missed_deadline(self, at + held_up)
+        and has_missed_deadline(self, max(at, now + @rules.hang_after))
+    }
+  }
+
+  claim every at: Duration {
+    if has_missed_deadline(self, at) and 0s <= held_up <= at < now + @rules.hang_after {
+      has_missed_deadline(old self, at - held_up)
+    }
+  }
+
+  due = @hangs_at() else return
+  @excused_until = min(due + held_up, now + @rules.hang_after)
+}
+
 // The child's duration is over, and `end_duration` hasn't been told yet.
 pub fn Node.is_time_up(self, now: Duration) -> Bool {
   @phase is :running(since, _, :under_way) and now - since >= @rules.duration
@@ -323,24 +358,24 @@ pub fn Node.next_check(self) -> Duration? {
     }
   }
 
+  due = try @hangs_at()
   match @phase {
-    :starting(deadline) | :finishing(_, deadline) => deadline
-    :running(_, deadline, :clearing_pipe | :awaiting_output) => deadline
-    :running(since, deadline, :under_way | :outlasted) => min(since + @rules.duration, deadline)
-    :waiting | :killing(_) | :restarting | :resuming | :passed | :failed | :stuck => none
+    :running(since, _, :under_way | :outlasted) => min(since + @rules.duration, due)
+    else => due
   }
 }
 
 pub spec fn has_missed_deadline(node: Node, at: Duration) -> Bool {
   match node.phase {
-    :starting(deadline) | :running(_, deadline, _) | :finishing(_, deadline) => deadline <= at
+    :starting(deadline) | :running(_, deadline, _) | :finishing(_, deadline) =>
+      deadline <= at and node.excused_until <= at
     else => false
   }
 }
 
 pub spec fn has_run_its_time(node: Node, at: Duration) -> Bool {
-  node.phase is :running(since, deadline, :outlasted)
-    and at < deadline
+  node.phase is :running(since, _, :outlasted)
+    and not has_missed_deadline(node, at)
     and at - since >= node.rules.duration
 }
 
@@ -348,7 +383,7 @@ pub spec fn has_run_its_time(node: Node, at: Duration) -> Bool {
 pub fn Node.has_gone_quiet(self, at: Duration) -> Bool {
   claim result == (has_missed_deadline(self, at) and @phase is not :finishing(_, _))
 
-  @phase is :starting(deadline) | :running(_, deadline, _) and at >= deadline
+  @phase is not :finishing(_, _) and @hangs_at() is some(due) and at >= due
 }
 
 // Judges a child that was still alive at `alive_at`, and whose output up to then has been heard.
@@ -361,12 +396,13 @@ pub fn Node.check(edit self, alive_at: Duration, now: Duration) -> Order? {
     none => @phase == old @phase
   }
 
+  has_hung = alive_at >= try @hangs_at()
   match @phase {
-    :starting(deadline) if alive_at >= deadline => @phase = :killing(0s)
-    :finishing(ran, deadline) if alive_at >= deadline => @phase = :killing(ran)
-    :running(since, deadline, _) if alive_at >= deadline => @phase = :killing(alive_at - since)
-    :running(since, _, :outlasted) if alive_at - since >= @rules.duration => {
-      @phase = :finishing(alive_at - since, now + @rules.hang_after)
+    :starting(_) if has_hung => @phase = :killing(0s)
+    :finishing(ran, _) if has_hung => @phase = :killing(ran)
+    :running(since, _, _) if has_hung => @phase = :killing(alive_at - since)
+    :running(since, deadline, :outlasted) if alive_at - since >= @rules.duration => {
+      @phase = :finishing(min(alive_at, deadline) - since, now + @rules.hang_after)
       return :ask_to_exit
     }
     else => return none

@@ -91,6 +91,19 @@ test "output that's only read after a long pause doesn't vouch for the pause" {
   expect node.next_check() == 1h + 11s
 }
 
+test "an excused child gets the holdup back to respond in, but earns no burn-in by it" {
+  var node = running_node()
+  node.end_duration(21s, is_pipe_empty: true)
+  node.excuse(1m, 81s)
+  expect node.next_check() == 85s and node.check(85s - 1us, 85s) is none
+  if each(true, false) {
+    expect node.check(85s, 85s) == :kill
+  } else {
+    node.hear(84s)
+    expect node.check(84s, 84s) is none and node.next_check() == 84s + 11s
+  }
+}
+
 test "a child that goes on printing instead of exiting has hung" {
   var node = outlasting_node()
   expect node.check(21s, 22s) == :ask_to_exit

@@ -16,6 +16,7 @@ pub type Runner {
   record: RecordFile?,
   display: Display,
   began: MonotonicTime,
+  listened_at: Duration = 0s,  // When the children's pipes were last read.
   // They get no input, so they need no room to queue it.
   children: Children<Size> = Children<Size>.new(max_queued_bytes: 0),
   // The end of what each child has written to standard error, which is logged if it fails.
@@ -30,6 +31,11 @@ const shortest_wait = 10ms  // A wait that runs out before it's answered hears n
 const signal_lag = 20ms     // A signal can be noticed later than an exit that it came with.
 const kept_error_bytes = 200
 const time_to_die = 10s  // A child that's still there this long after its kill is given up on.
+
+// What a round of the loop takes beyond `longest_round` is a holdup, as for Ctrl-Z. Waits are kept
+// short, or one could hide a holdup.
+const longest_wait = 50ms
+const longest_round = 100ms
 
 // By default an exit isn't reported until the child's output is closed, which is never if a process
 // outside its tree keeps it open.
@@ -90,7 +96,7 @@ pub fn Runner.run(edit self) {
     // A child is judged as of the time before its output was read. Otherwise a pause in this
     // program, as for Ctrl-Z, would look like silence from every child.
     polled_at = @update_clock()
-    @listen(max(wake_at - polled_at, shortest_wait))
+    @listen((wake_at - polled_at).clamp(shortest_wait, longest_wait))
     if @has_to_wind_down() { return }
     @end_durations()
     @check_children(polled_at)
@@ -269,9 +275,12 @@ fn Runner.listen(edit self, limit: Duration) {
   claim after Runner.confirm_exit(_, node) returned some(_) { BurnIn.end_attempt(_, node) called }
 
   tasks.limit_waits(limit, () => @children.wait())
-  _ = @update_clock()
+  now = @update_clock()
+  held_up = now - replace(edit @listened_at, now) - longest_round
+  var writers = Set<Size>()
   if @record is not none and @has_early_exit() { _ = tasks.sleep(signal_lag) }
   while not @has_to_wind_down() and @children.next() is some(event) {
+    if event is :output(node, _) | :error(node, _) { writers.add(node) }
     match event {
       :output(node, _) => if @burn_in.hear(node) is some(until) { @log(node, :surging(until)) }
       :exited(node, run) => if @confirm_exit(node, status_of(run)) is some(status) {
@@ -284,6 +293,23 @@ fn Runner.listen(edit self, limit: Duration) {
       :writable(_) => {}
     }
   }
+
+  if held_up > 0s { @excuse_writers(writers, held_up) }
+}
+
+// A child that wrote anything during a holdup may have been blocked on a full pipe. What it wrote
+// has either just been read, or is still waiting.
+fn Runner.excuse_writers(edit self, just_read: Set<Size>, held_up: Duration) {
+  for node in 0..@burn_in.nodes.size {
+    child = @children.child(node) else continue
+    if just_read.has(node) or has_unread(child, :output) or has_unread(child, :error) {
+      @burn_in.excuse(node, held_up)
+    }
+  }
+}
+
+fn has_unread(child: exec.ChildId, stream: exec.Stream) -> Bool {
+  Exec.stream(child, stream) is some(pipe) and Net.peek(pipe) is :has_input
 }
 
 // Whether the exit of a child that wasn't asked to stop is waiting to be taken in.
