@@ -91,3 +91,9 @@ write_rack gpu=24
 expect_refusal 'line 2: duration' --duration 1s
 write_rack gpu=1s
 expect_refusal '--duration is needed'
+
+# A duration mustn't be lost under a heading that's nearly right.
+printf 'name,idle,surge,stress,ramp, Duration\ngpu,100,500,300,200ms, 24h\n' > rack.csv
+expect_refusal '"Duration"' --duration 1s
+printf 'name,idle,surge,stress,ramp,duration,gpu_durations\ngpu,100,500,300,200ms,,24h\n' > rack.csv
+expect_refusal '"gpu_durations"' --duration 1s
