@@ -29,6 +29,30 @@ test "a duration that isn't a length of time above zero is refused, with its lin
     == "line 4: duration must be a length of time above zero, such as 4h"
 }
 
+test "a duration is used or refused, however its heading is dressed up" (capitals: u8) {
+  var word = copy "duration".bytes
+  for at in 0..word.size {
+    if capitals >> at & 1 == 1 { word[at] -= 'a' - 'A' }
+  }
+
+  before = each("", " ", "\t ", "gpu_", "\u{a0}")
+  after = each("", "  ", "s", " (h)", "\n")
+  heading = "{before}{word.utf8_lossy()}{after}"
+  rack = parse("name,idle,surge,stress,ramp,\"{heading}\"\na,1,2,3,0s,24h\n") catch e {
+    name = heading.trim_chars(ascii_set(" \t"))
+    expect name != "duration" and e.message.contains("\"{name}\"")
+    return
+  }
+
+  expect rack.servers[0].duration == 24h
+}
+
+test "any other unknown column is ignored" {
+  heading = each("serial", "Faults", "duraton", "")
+  expect parse("name,idle,surge,stress,ramp,{heading}\na,1,2,3,0s,24h\n").servers[0].duration
+    is none
+}
+
 table Mistake    | rows: Str                  | message: Str {
   no_nodes       | ""                         | "there are no nodes"
   repeated       | "a,1,2,3,1s,\na,1,2,3,1s," | "line 3: a is listed twice"
