@@ -76,6 +76,4 @@
 - If another process still has a child's output open, its exit is taken 200 ms late, and no node
   starts meanwhile.
 - A name has to be unique, and can't be empty, begin with - or +, or have control characters.
-- Other columns in the rack file are ignored, so a misspelled `faults` means that there are none, and
-  a misspelled `duration` that every node uses `--duration`.
 - If the terminal is too short for every node, the live table shows those in trouble first.

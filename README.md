@@ -106,7 +106,10 @@ web-1's for 4. A node's bar in the live table fills over its own duration.
     gpu-1, 400,  3400,  2400,   60s,  24h
     web-1, 100,  480,   350,    30s,
 
-A duration that isn't a length of time above zero refuses the rack, with the line's number.
+A duration that isn't a length of time above zero refuses the rack, with the line's number. So does a
+heading that contains "duration" in any letter case but isn't exactly `duration`, such as `Duration` or
+`gpu_durations`. Spaces around a heading don't matter. **Any other unknown column is ignored.** So under
+`duraton` or `hours`, every node uses `--duration`, and a misspelled `faults` means that there are none.
 
 ## Your own stress program
 It's run as `PROGRAM NODE ATTEMPT`, and `faults` is then ignored. It has to print to standard output

@@ -64,9 +64,23 @@ fn Row.fault_list(self, line: Int) -> List<Fault> {
   })
 }
 
+// What `trim_cells` removes from around a heading.
+const padding = ascii_set(" \t")
+
+// An unknown column is ignored, so a node could pass on --duration when it was meant to run longer.
+fn check_heading(padded: Str) {
+  heading = padded.trim_chars(padding)
+  if heading != "duration" and heading.lower_ascii().contains("duration") {
+    fail InvalidRack {
+      message: "the heading \"{heading}\" has to be exactly \"duration\", or not contain that word",
+    }
+  }
+}
+
 fn read_rows(text: Str) -> Rack {
   options = csv.RecordOptions { allow_missing: ["duration", "faults"], trim_cells: true }
   var reader = csv.named_reader(text, ',')
+  for heading in reader.names { check_heading(heading) }
   var rack = Rack { servers: [], faults: [] }, names = Set<Text>()
   while reader.next() {
     row = reader.decode<Row>(options)
