@@ -1,9 +1,6 @@
 # Notes
 
 ## Open questions
-- May a recorded node's duration change if it's retested, or if none of its children has ended? Today
-  the run is refused, as it is for another `--duration`. So a mistyped duration can only be mended by
-  starting a new record.
 - Should a short holdup count toward the duration of a child that was blocked on a full pipe? Today it
   does if the child is heard again within `--hang-after`, as any other silence that short does.
 
@@ -28,6 +25,7 @@
     other nodes' durations are.
 11. A child that's still there keeps its power, isn't replaced, and is never listed as having ended.
 12. Pausing the orchestrator never fails a healthy node, and never earns a node a pass.
+13. A pass that counts was earned at the duration that its node now has.
 
 ## Other rules
 - A rack is refused before anything starts if it's over the limit while idle, or if some node couldn't
@@ -60,9 +58,8 @@
   20 ms late. A child that's cut short isn't counted as a restart in that run's final list.
 - But after a signal, a child's end is still saved if it had been killed as hung, if it outlives its
   kill, or if it had been asked to exit and does so with 0.
-- A record keeps each node's duration, and a run that gives a recorded node another one is refused.
-  Only the length counts, so a blank cell equals one that repeats `--duration`. In a record from before
-  there was such a column, every node has the record's `--duration`.
+- Only the length of a recorded node's duration counts, so a blank cell equals one that repeats
+  `--duration`. In a record from before there was such a column, every node has the record's `--duration`.
 - `--duration` has to match the record's even if every node has a duration of its own.
 - The live table shows a node that's owed a restart from an earlier run as "restarting".
 - If the last save fails, the exit code is 3 even after a signal.

@@ -67,7 +67,8 @@ finished, it's still run like any other node, so its stress program decides its 
 
 `--retest NODE` starts a node again from attempt 1, with all its restarts. Its earlier rows stay, each
 beginning "before retest: ", and don't count. To carry on an interrupted retest, leave the option out,
-or the node starts afresh once more.
+or the node starts afresh once more. A node's duration may change in a run that retests it, and the
+record then keeps the new one.
 
 `report FILE` prints the final list as it was last saved, even during a run, and changes nothing. It
 exits with 0 if every node passed, 1 if any didn't, 2 if FILE is missing, damaged or not a record, and
@@ -78,7 +79,7 @@ A run is refused, with the record left as it was, if:
 - it can't be read or written. Each save makes a new file, so its folder has to be writable too;
 - `--duration`, `--restarts` or `--stress` differs from the record's. The program is compared as typed;
 - a recorded node isn't in the rack file;
-- a recorded node's duration differs from the record's, even if `--retest` names that node;
+- a recorded node's duration differs from the record's, and `--retest` doesn't name that node;
 - a node's child outlived its kill, and `--retest` doesn't name that node. Make sure that it's gone;
 - `--retest` comes without an existing record, or names a node that isn't in the rack file.
 
@@ -194,11 +195,11 @@ don't rule out a panic, and they take the system's word for what each child prin
 - A record's bytes read back as the same record. A node that's carried on from its saved children has
   the result that it had, and if it had none, it gets none.
 - A record that has been read is accepted exactly if `--duration`, `--restarts` and `--stress` are the
-  same, all of its nodes are in the rack file with the durations that they had, and any node whose
-  child outlived its kill is retested.
+  same, all of its nodes are in the rack file, and any node whose duration has changed or whose child
+  outlived its kill is retested.
 - Each node then gets the children saved under its name. They stop counting exactly if it's retested.
   That names are unique is only tested.
-- If a record is accepted, none of its passes is shorter than the duration that the node now has.
+- If a record is accepted, each pass that still counts was earned at the duration that its node now has.
 - The record is saved before the run begins, and only if it and the rack were both accepted.
 - A new file is written, synced and locked before it gets the record's name. The record only counts as
   replaced once its folder is synced too.

@@ -34,7 +34,7 @@ pub type Mismatch =
 
 pub table Mismatch.message(self) -> Text {
   :duration(saved)            => "it was made with --duration {saved}"
-  :node_duration(node, saved) => "it was made with a duration of {saved} for {node}"
+  :node_duration(node, saved) => "it was made with a duration of {saved} for {node}, so to change that, use --retest {node}"
   :restarts(saved)            => "it was made with --restarts {saved}"
   :program(some(saved))       => "it was made with --stress {saved}"
   :program(none)              => "it was made with simulated nodes, and no --stress"
@@ -82,7 +82,7 @@ spec fn follows_from(saved: History, next: History, is_retested: Bool) -> Bool {
 }
 
 // Gives each server in the rack file its history, matching them by name. Those named in `retests`
-// start afresh.
+// start afresh, and may have another duration.
 pub fn Record.carry_on(
   self,
   servers: [Server],
@@ -98,7 +98,7 @@ pub fn Record.carry_on(
         servers.any(server => server.name == entry.name)
           and (retests.has(entry.name) or not entry.history.is_stuck())
           and every server in servers {
-            if server.name == entry.name {
+            if server.name == entry.name and not retests.has(entry.name) {
               (server.duration else rules.duration) == (entry.duration else @rules.duration)
             }
           }
@@ -119,6 +119,7 @@ pub fn Record.carry_on(
   if program != @program { fail Mismatch.program(@program) }
   for entry in @entries {
     if not servers.any(server => server.name == entry.name) { fail Mismatch.missing(entry.name) }
+    if retests.has(entry.name) { continue }
 
     // Its saved children were judged by this duration, and another could change its result.
     saved = @rules.for_node(entry.duration).duration
@@ -128,7 +129,7 @@ pub fn Record.carry_on(
       fail Mismatch.node_duration(entry.name, saved)
     }
 
-    if entry.history.is_stuck() and not retests.has(entry.name) { fail Mismatch.stuck(entry.name) }
+    if entry.history.is_stuck() { fail Mismatch.stuck(entry.name) }
   }
 
   servers.map(server => {
@@ -140,8 +141,8 @@ pub fn Record.carry_on(
   })
 }
 
-// Whatever durations the next run asks for, it's refused or it agrees on who has passed. So no pass
-// is lost, and none stands for a longer burn-in than the node had.
+// Whatever durations the next run asks for, it's refused or it agrees on who has passed, unless
+// they're retested. So no pass is lost, and one only counts at the duration that it was earned at.
 pub proof fn passes_are_kept(
   saved: Record,
   servers: [Server],
@@ -151,10 +152,18 @@ pub proof fn passes_are_kept(
 ) {
   claim if (saved.carry_on(servers, rules, program, retests) catch _ { none }) is some(carried) {
     every server in carried, node in saved.nodes() {
-      if node.name == server.name {
+      if node.name == server.name and not retests.has(server.name) {
         (node.phase is :passed) == node.attempts.any(
           attempt => is_clean_run(attempt, server.duration else rules.duration)
         )
+      }
+    }
+  }
+
+  claim if (saved.carry_on(servers, rules, program, retests) catch _ { none }) is some(carried) {
+    every server in carried, node in saved.nodes() {
+      if node.name == server.name and (server.duration else rules.duration) != node.rules.duration {
+        server.history.attempts.size == 0
       }
     }
   }

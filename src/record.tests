@@ -86,23 +86,26 @@ test "a record keeps each node's duration, and so a pass that's shorter than the
     == [(5s, :passed), (1m, :resuming), (20s, :waiting)]
 }
 
-test "a recorded node has to keep its duration, even if it's retested or never started" {
-  retests: List<Text> = if each(true, false) { ["a", "b", "c"] } else { [] }
+test "a recorded node has to keep its duration, even if it never started or the others are retested" {
   saved = uneven()
-  expect saved.carry_on(
-    uneven_rack(each(none, 4s, 6s), 1m, none),
-    rules,
-    none,
-    retests,
-  ) fails :node_duration("a", 5s)
-  expect saved.carry_on(uneven_rack(5s, none, none), rules, none, retests) fails :node_duration(
-    "b",
-    1m,
+  (rack, changed, was) = each(
+    (uneven_rack(none, 1m, none), "a", 5s),
+    (uneven_rack(4s, 1m, none), "a", 5s),
+    (uneven_rack(6s, 1m, none), "a", 5s),
+    (uneven_rack(5s, none, none), "b", 1m),
+    (uneven_rack(5s, 1m, 5s), "c", 20s),
   )
-  expect saved.carry_on(uneven_rack(5s, 1m, 5s), rules, none, retests) fails :node_duration(
-    "c",
-    20s,
-  )
+
+  others: List<Text> = rack.map(server => server.name).filter(name => name != changed)
+  retests: List<Text> = if each(true, false) { others } else { [] }
+  expect saved.carry_on(rack, rules, none, retests) fails e and e == :node_duration(changed, was)
+}
+
+test "a retested node may have another duration, and none of its earlier children count" {
+  duration: Period? = each(none, 4s, 6s)
+  a = uneven().carry_on(uneven_rack(duration, 1m, none), rules, none, ["a"])[0]
+  expect a.duration == duration
+  expect a.history == History { before_retest: uneven().entries[0].history.attempts }
 }
 
 test "a duration that repeats the rack's is the same as none, and a new node may have any" {

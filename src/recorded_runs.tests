@@ -177,7 +177,7 @@ test "a run carries on with each node's own duration, and is refused if one has 
     expect_refusal(command, "rec: it was made with a duration of 2s for web")
     write_file("rack.csv", with_durations("2s", "2s"))
     expect_refusal(command, "a duration of 60s for cache")
-    expect_refusal("{command} --retest cache", "a duration of 60s for cache")
+    expect_refusal("{command} --retest web", "a duration of 60s for cache")
 
     write_file("rack.csv", with_durations("2000ms", "60s"))
     process = start_command(command)
@@ -198,6 +198,26 @@ test "a pass isn't kept for a node that's now given longer" {
   })
 }
 
+test "a retest may change a node's duration, and the record keeps the new one from its start" {
+  with_tool(() => {
+    _ = run_command(command)
+    write_file("rack.csv", with_durations("30s", ""))
+    interrupt("{command} --retest web", 20s, each(Stop.all))
+    expect run_command("report rec").stdout.contains("web    unfinished         0  before retest: ")
+
+    write_file("rack.csv", with_durations("", ""))
+    expect_refusal(command, "a duration of 30s for web, so to change that, use --retest web")
+
+    write_file("rack.csv", with_durations("30s", ""))
+    process = start_command(command)
+    expect process.wait_for_exit(29s) is none and process.wait_for_exit(3s) == 1
+    expect process.stdout().lines()[1..3] == [
+      "web    passed         0  before retest: ran the full duration: exit code 0",
+      "                         ran the full duration: exit code 0",
+    ]
+  })
+}
+
 test "--duration has to match the record, even if no node uses it" {
   with_tool(() => {
     write_file("rack.csv", "duration,{header}2s,{web}")
@@ -206,6 +226,10 @@ test "--duration has to match the record, even if no node uses it" {
     }
 
     expect_refusal("run rack.csv --breaker 700 --duration 2s --record rec", "--duration 10s")
+    expect_refusal(
+      "run rack.csv --breaker 700 --duration 2s --record rec --retest web",
+      "--duration 10s",
+    )
   })
 }
 

@@ -92,6 +92,23 @@ expect_refusal 'line 2: duration' --duration 1s
 write_rack gpu=1s
 expect_refusal '--duration is needed'
 
+# A recorded node's duration may only change if that node is retested.
+write_rack gpu= web=
+timed 500 1900 | tee gpu > web
+set -- --duration 500ms --restarts 0 --stress sh --record rack.rec
+expect_exit 0 burn --breaker 2000 "$@"
+expect_list "$gpu_passed" "$web_passed" '2 passed, 0 failed'
+
+write_rack gpu=2s web=
+timed 2000 4000 > gpu
+echo 'exit 9' > web
+expect_exit 0 burn --breaker 2000 "$@" --retest gpu
+expect_list 'gpu   passed         0  before retest: ran the full duration: exit code 0' \
+  '                        ran the full duration: exit code 0' "$web_passed" '2 passed, 0 failed'
+
+write_rack gpu= web=
+expect_refusal 'a duration of 2s for gpu' "$@" --retest web
+
 # A duration mustn't be lost under a heading that's nearly right.
 printf 'name,idle,surge,stress,ramp, Duration\ngpu,100,500,300,200ms, 24h\n' > rack.csv
 expect_refusal '"Duration"' --duration 1s
