@@ -15,32 +15,38 @@ END
 chmod +x burn
 
 # A shell's background job would otherwise ignore Ctrl-C.
-start() {
+start_unrecorded() {
   : > err
-  env --default-signal=INT "$PROGRAM" run rack.csv --stress ./burn --record rec "$@" > out 2> err &
+  env --default-signal=INT "$PROGRAM" run rack.csv --stress ./burn "$@" > out 2> err &
   orchestrator=$!
 }
+
+start() { start_unrecorded --record rec "$@"; }
 
 await_signal_exit() { wait "$orchestrator" || [ $? -gt 128 ]; }
 
 # A shutdown signals the children too. Their exits may be waiting before the signal is noticed.
 printf 'name,idle,surge,stress,ramp\na,1,2,2,0s\nb,1,2,2,0s\n' > rack.csv
-start --breaker 4 --duration 1m --restarts 0
-await have_begun 2
-kill -STOP "$orchestrator"
-kill -TERM "$(cat a.pid)" "$(cat b.pid)"
-await is_gone "$(cat a.pid)"
-await is_gone "$(cat b.pid)"
-kill -TERM "$orchestrator"
-kill -CONT "$orchestrator"
-await_signal_exit
-expect_exit 1 "$PROGRAM" report rec
-diff - out <<END
+cat > list <<END
 NODE  RESULT      RESTARTS  CHILDREN
 a     unfinished         0
 b     unfinished         0
 0 passed, 0 failed, 2 unfinished
 END
+for starter in start_unrecorded start; do
+  "$starter" --breaker 4 --duration 1m --restarts 0
+  await have_begun 2
+  kill -STOP "$orchestrator"
+  kill -TERM "$(cat a.pid)" "$(cat b.pid)"
+  await is_gone "$(cat a.pid)"
+  await is_gone "$(cat b.pid)"
+  kill -TERM "$orchestrator"
+  kill -CONT "$orchestrator"
+  await_signal_exit
+  diff list out
+done
+expect_exit 1 "$PROGRAM" report rec
+diff list out
 
 # However often it's stopped, during the burn-in and then a retest, it ends as one run would.
 rm rec
