@@ -229,6 +229,37 @@ test "canceling the run kills the children, and passes nobody" {
   expect nodes.all(node => node.phase is not :passed | :failed)
 }
 
+// What a healthy child is doing when a shutdown ends it.
+type Doing = starting | running | exiting
+type Lead = u8 where 1 <= it < 20
+
+test "a shutdown fails no node whose child it reaches up to 20 ms sooner" (
+  children: [(Doing, Lead, u8); 3],
+) {
+  sim.set_max_delay(0ms)
+  var servers = List<Server>()
+  for at, (doing, lead, code) in children {
+    seconds = if doing is :starting { 0 } else { 2 }
+    steps = heartbeats(seconds) + [:sleep(2500ms - 1s * seconds - 1ms * lead)]
+    plan("n{at}", [Script { steps, code, ignores_signals: true }])
+    duration = if doing is :exiting { 500ms } else { 1h }
+    servers.push(Server { name: "n{at}", profile: server, duration })
+  }
+
+  burn_in = BurnIn.new(servers, 5000, Rules { ..rules, restarts: 0 })
+  var runner = Runner.new(burn_in, :simulated(servers.map(_ => [])))
+  tasks.limit_waits(2500ms, () => runner.run())
+  runner.wind_down()
+  for at, node in runner.finish() {
+    (doing, lead, code) = children[at]
+    if doing is :exiting and code == 0 {
+      expect node.phase == :passed
+    } else {
+      expect node.attempts == []
+    }
+  }
+}
+
 // Holds the event loop up just after one of its looks at the clock, while the children carry on.
 // The looks are counted from `after` the first one.
 shared type PausingClock {
