@@ -24,7 +24,8 @@
 10. A healthy child is asked to exit at its first output after its own node's duration, whatever the
     other nodes' durations are.
 11. A child that's still there keeps its power, isn't replaced, and is never listed as having ended.
-12. Pausing the orchestrator never fails a healthy node, and never earns a node a pass.
+12. Pausing or stopping the orchestrator never fails a healthy node, within the limits in README.md, and
+    never earns a node a pass.
 13. A pass that counts was earned at the duration that its node now has.
 
 ## Other rules
@@ -53,11 +54,10 @@
 - SIGINT, SIGTERM and SIGHUP kill the children, and the nodes that weren't done are listed as
   "unfinished", even one whose child was just being started. Without `--record` nothing is saved, so the
   next run starts over.
-- With `--record`, a child whose exit hadn't been taken in when the signal came was cut short, however
-  it ended, since a shutdown signals the children too. For the same reason, an early exit is taken in
-  20 ms late. A child that's cut short isn't counted as a restart in that run's final list.
-- But after a signal, a child's end is still saved if it had been killed as hung, if it outlives its
-  kill, or if it had been asked to exit and does so with 0.
+- A child whose exit hadn't been taken in when the signal came was cut short, however it ended, since a
+  shutdown signals the children too. It isn't counted as a restart in that run's final list.
+- But after a signal, a child's end still counts if it had been killed as hung, if it outlives its
+  kill, or if it had been asked to exit and does so with 0. Any other exit is taken in 20 ms late.
 - Only the length of a recorded node's duration counts, so a blank cell equals one that repeats
   `--duration`. In a record from before there was such a column, every node has the record's `--duration`.
 - `--duration` has to match the record's even if every node has a duration of its own.

@@ -49,6 +49,11 @@ with the node and the reason. That uses no attempt, isn't a restart, and has no 
 Nothing more is started until some child has ended. If none is running, the run ends there, and the
 nodes that aren't done are listed as "unfinished".
 
+SIGINT, SIGTERM and SIGHUP kill the children and end the run. A child that's cut short uses no attempt,
+and its node is "unfinished". A shutdown signals the children too, so one that ended just before the
+signal counts as cut short as well. **That only covers 20 ms.** If the children are signaled any sooner
+than the orchestrator, their nodes can be failed, so signal the orchestrator first.
+
 ## Keeping a record
     tmp/main run examples/rack.csv --breaker 3900 --duration 10s --record rack.rec
     tmp/main report rack.rec
@@ -179,11 +184,12 @@ don't rule out a panic, and they take the system's word for what each child prin
   that child, and at no other time.
 
 **Exit statuses**
-- Each exit that the event loop takes in is recorded for its own node, with the code or signal that
-  was seen, even if it came just as the child was killed. None is dropped or reordered afterward.
+- Until a run is interrupted, each exit that the event loop takes in is recorded for its own node, with
+  the code or signal that was seen, even if it came just as the child was killed. None is dropped or
+  reordered afterward.
 - A child is only recorded as killed by a signal after a check that its process is gone. That the
   check is made for the right process, and finds one that's stuck, is only tested.
-- When a recorded run is interrupted, each exit that's then seen is recorded in the same way, unless
+- When a run is interrupted, each exit that's then seen is recorded in the same way, unless
   the child was cut short. One that had hung, earned its pass or outlived its kill never counts as cut
   short, and any other always does.
 - The final list's table has every node's name, result and restarts, and a row with each of those

@@ -106,7 +106,7 @@ test "Ctrl-C ends the run with the list so far" with scenarios {
     expect process.stdout() == """
       NODE   RESULT      RESTARTS  CHILDREN
       web    passed             0  ran the full duration: exit code 0
-      cache  unfinished         1  ended early after 3s: exit code 1
+      cache  unfinished         0  ended early after 3s: exit code 1
       db     unfinished         0
       1 passed, 0 failed, 2 unfinished
 

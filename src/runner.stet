@@ -85,7 +85,7 @@ pub fn Runner.finish(take self) -> List<Node> {
 
 // Returns when nothing more can happen, or the task is canceled.
 pub fn Runner.run(edit self) {
-  while not tasks.is_canceled() {
+  while not has_been_interrupted() {
     // Starting a child takes time, so the others are heard between one start and the next.
     has_started = @start_next()
     deadline = if has_started { @burn_in.schedule.now } else { @burn_in.next_deadline() }
@@ -97,17 +97,17 @@ pub fn Runner.run(edit self) {
     // program, as for Ctrl-Z, would look like silence from every child.
     polled_at = @update_clock()
     @listen((wake_at - polled_at).clamp(shortest_wait, longest_wait))
-    if @has_to_wind_down() { return }
+    if has_been_interrupted() { return }
     @end_durations()
     @check_children(polled_at)
   }
 }
 
-// With a record, it matters how the children of an interrupted run end. That's for `wind_down`.
-fn Runner.has_to_wind_down(self) -> Bool { @record is not none and tasks.is_canceled() }
+// The claims can't name `tasks.is_canceled` itself.
+fn has_been_interrupted() -> Bool { tasks.is_canceled() }
 
-// If the run has a record, kills any children that are left, and waits for their exits. One that's
-// cut short uses no attempt, but one that outlives its kill has to be known to the next run.
+// Kills any children that are left, and waits for their exits. One that's cut short uses no
+// attempt, but one that outlives its kill has to be listed, and known to the next run.
 pub fn Runner.wind_down(edit self) {
   claim before BurnIn.undo_start(rack, node) {
     last Runner.confirm_exit(_, source) returned some(status)
@@ -138,7 +138,6 @@ pub fn Runner.wind_down(edit self) {
     BurnIn.end_attempt(_, node) called or BurnIn.undo_start(_, node) called
   }
 
-  if @record is none { return }
   _ = @update_clock()
   for node in 0..@burn_in.nodes.size {
     if @burn_in.nodes[node].phase is not :killing(_) { @kill(node) }
@@ -150,11 +149,7 @@ pub fn Runner.wind_down(edit self) {
     while @children.next() is some(event) {
       :exited(node, run) = event else continue
       status = @confirm_exit(node, status_of(run)) else continue
-      if @burn_in.nodes[node].is_cut_short(status) {
-        @burn_in.undo_start(node)
-      } else {
-        @end_attempt(node, status)
-      }
+      @take_exit(node, status, is_interrupted: true)
     }
   }
 }
@@ -272,19 +267,40 @@ fn Runner.listen(edit self, limit: Duration) {
     Runner.confirm_exit(_, node) called
   }
 
-  claim after Runner.confirm_exit(_, node) returned some(_) { BurnIn.end_attempt(_, node) called }
+  claim after Runner.confirm_exit(_, node) returned some(_) {
+    BurnIn.end_attempt(_, node) called or BurnIn.undo_start(_, node) called
+  }
+
+  // An exit is left out exactly if the run has been interrupted, and that cut the child short.
+  claim before BurnIn.end_attempt(rack, node, status) {
+    last has_been_interrupted returned false
+      or (rack.nodes.get(node) is some(ended) and not ended.is_cut_short(status))
+  }
+
+  claim before BurnIn.undo_start(rack, node) {
+    last has_been_interrupted returned true
+      and last Runner.confirm_exit(_, source) returned some(status)
+      and source == node
+      and rack.nodes.get(node) is some(ended)
+      and ended.is_cut_short(status)
+  }
 
   tasks.limit_waits(limit, () => @children.wait())
   now = @update_clock()
   held_up = now - replace(edit @listened_at, now) - longest_round
-  var writers = Set<Size>()
-  if @record is not none and @has_early_exit() { _ = tasks.sleep(signal_lag) }
-  while not @has_to_wind_down() and @children.next() is some(event) {
+  var writers = Set<Size>(), has_awaited_signal = false
+  while not has_been_interrupted() and @children.next() is some(event) {
     if event is :output(node, _) | :error(node, _) { writers.add(node) }
     match event {
       :output(node, _) => if @burn_in.hear(node) is some(until) { @log(node, :surging(until)) }
       :exited(node, run) => if @confirm_exit(node, status_of(run)) is some(status) {
-        @end_attempt(node, status)
+        // A shutdown may have ended the child, and be about to reach this program.
+        if @burn_in.nodes[node].is_cut_short(status) and not has_awaited_signal {
+          _ = tasks.sleep(signal_lag)
+          has_awaited_signal = true
+        }
+
+        @take_exit(node, status, is_interrupted: has_been_interrupted())
       }
       :error(node, bytes) => {
         edit kept = @errors.get_or_insert(node, [])
@@ -310,16 +326,6 @@ fn Runner.excuse_writers(edit self, just_read: Set<Size>, held_up: Duration) {
 
 fn has_unread(child: exec.ChildId, stream: exec.Stream) -> Bool {
   Exec.stream(child, stream) is some(pipe) and Net.peek(pipe) is :has_input
-}
-
-// Whether the exit of a child that wasn't asked to stop is waiting to be taken in.
-fn Runner.has_early_exit(self) -> Bool {
-  for node in 0..@burn_in.nodes.size {
-    is_at_work = @burn_in.nodes[node].phase is :starting(_) | :running(_, _, _)
-    if is_at_work and not @children.has(node) { return true }
-  }
-
-  false
 }
 
 // Notes whose duration is over. All the output that has been read has to be heard first.
@@ -419,6 +425,14 @@ fn Runner.confirm_exit(edit self, node: Size, reported: Status) -> Status? {
 fn Runner.watch(edit self, node: Size, take child: exec.Child, options: exec.StopOptions) {
   if not @children.add(node, :started(child), stop: options) {
     panic("a node has one child at a time")
+  }
+}
+
+fn Runner.take_exit(edit self, node: Size, status: Status, is_interrupted: Bool) {
+  if is_interrupted and @burn_in.nodes[node].is_cut_short(status) {
+    @burn_in.undo_start(node)
+  } else {
+    @end_attempt(node, status)
   }
 }
 

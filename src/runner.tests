@@ -251,12 +251,10 @@ test "a shutdown fails no node whose child it reaches up to 20 ms sooner" (
   tasks.limit_waits(2500ms, () => runner.run())
   runner.wind_down()
   for at, node in runner.finish() {
-    (doing, lead, code) = children[at]
-    if doing is :exiting and code == 0 {
-      expect node.phase == :passed
-    } else {
-      expect node.attempts == []
-    }
+    // A script only reaches its exit when it's waited for, so the kill can get ahead of a pass.
+    (doing, _, code) = children[at]
+    has_earned_pass = doing is :exiting and code == 0
+    expect node.attempts == [] or (has_earned_pass and node.phase is :passed)
   }
 }
 

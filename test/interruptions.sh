@@ -48,6 +48,27 @@ done
 expect_exit 1 "$PROGRAM" report rec
 diff list out
 
+# Of two children that had been asked to exit, the one that did so with 0 keeps its pass.
+cat > lingers <<'END'
+#!/bin/sh
+trap 'trap - TERM; echo $$ > "$1.asked"; until [ -e "$1.go" ]; do sleep 0.1; done; exit 0' TERM
+while :; do echo alive; sleep 0.1; done
+END
+chmod +x lingers
+"$PROGRAM" run rack.csv --stress ./lingers --breaker 4 --duration 100ms --restarts 0 > out 2> err &
+orchestrator=$!
+await test -s a.asked -a -s b.asked
+kill -STOP "$orchestrator"
+touch a.go
+kill -TERM "$(cat b.asked)"
+await is_gone "$(cat a.asked)"
+await is_gone "$(cat b.asked)"
+kill -TERM "$orchestrator"
+kill -CONT "$orchestrator"
+await_signal_exit
+expect_text out 'a     passed'
+expect_text out '1 passed, 0 failed, 1 unfinished'
+
 # However often it's stopped, during the burn-in and then a retest, it ends as one run would.
 rm rec
 printf 'name,idle,surge,stress,ramp\na,1,3,2,50ms\nb,1,3,2,50ms\nc,1,3,2,50ms\n' > rack.csv

@@ -110,10 +110,20 @@ try_case() {
   [ ! -e overlap ] || { echo "a child was started beside the stuck one"; exit 1; }
 }
 
+is_listed_without_a_record() {
+  lock_fifo
+  write_rack 'echo beat; : <> fifo'
+  start
+  await is_stuck
+  kill -TERM "$orchestrator"
+  expect_exit_of "$orchestrator" 143
+  grep -q '^a     failed             0  still there after .*: no exit was seen$' out
+}
+
 for when in starting running exiting; do
   for cause in hang signal; do
     set -- "$@" "try_case $when $cause stays" "try_case $when $cause goes"
   done
 done
 
-run_side_by_side "$@"
+run_side_by_side "$@" is_listed_without_a_record
