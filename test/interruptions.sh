@@ -69,6 +69,17 @@ await_signal_exit
 expect_text out 'a     passed'
 expect_text out '1 passed, 0 failed, 1 unfinished'
 
+# A logout can send two signals, and the second comes while the children are being killed.
+{ echo name,idle,surge,stress,ramp; seq -f 'n%g,1,2,2,0s' 100; } > rack.csv
+start_unrecorded --breaker 200 --duration 1h
+await have_begun 100
+kill -TERM "$orchestrator"
+sleep 0.002
+kill -HUP "$orchestrator" 2> /dev/null || true  # It may have finished.
+await_signal_exit
+expect_text out '0 passed, 0 failed, 100 unfinished'
+[ "$(wc -l < out)" = 102 ]
+
 # However often it's stopped, during the burn-in and then a retest, it ends as one run would.
 rm rec
 printf 'name,idle,surge,stress,ramp\na,1,3,2,50ms\nb,1,3,2,50ms\nc,1,3,2,50ms\n' > rack.csv
