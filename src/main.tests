@@ -1,5 +1,6 @@
 // These tests run the real main on a simulated machine.
 import exec { Script }
+import unix
 import extra/tui
 import server/scenarios { CommandResult, HostProcess, run_command, start_command, wait }
 
@@ -109,6 +110,54 @@ test "Ctrl-C ends the run with the list so far" with scenarios {
       cache  unfinished         0  ended early after 3s: exit code 1
       db     unfinished         0
       1 passed, 0 failed, 2 unfinished
+
+      """
+  })
+}
+
+table StopSignal | kind: unix.SignalKind {
+  int            | :int
+  term           | :term
+  hup            | :hup
+}
+
+type LaterSignals = List<(u8, StopSignal)> where it.size <= 3
+
+test "only a second Ctrl-C keeps the final list from being printed once" (
+  first: StopSignal,
+  later: LaterSignals,
+  has_record: Bool,
+) with scenarios {
+  with_tool(() => {
+    Exec.register("burn", Script { steps: [:sleep(1000h)] })
+    record = if has_record { " --record rec" } else { "" }
+    process = start_command("run rack.csv --breaker 700 --duration 10s --stress burn{record}")
+    wait(1s)
+    Exec.signal.answer_next(:done)  // The kill has no effect, so the run takes 10 s to end.
+    process.signal(first.kind)
+
+    var now = 0ms, first_ctrl_c: Duration? = if first is :int { 0ms } else { none }
+    for (steps, signal) in later {
+      // None comes just as a repeat of Ctrl-C stops being taken for the same one, after 200 ms.
+      wait(7ms * steps)
+      now += 7ms * steps
+      process.signal(signal.kind)
+      if signal is not :int { continue }
+      if first_ctrl_c is some(at) and now - at >= 200ms {
+        expect process.wait_for_exit(10ms) == 130 and process.stdout() == ""
+        return
+      }
+
+      first_ctrl_c = first_ctrl_c else now
+    }
+
+    expect process.wait_for_exit(11s) is some(129 | 130 | 143)
+    expect process.stdout() == """
+      NODE   RESULT      RESTARTS  CHILDREN
+      web    failed             0  still there after 0s: no exit was seen
+      cache  unfinished         0
+      db     unfinished         0
+      0 passed, 1 failed, 2 unfinished
 
       """
   })
