@@ -54,6 +54,9 @@ and its node is "unfinished". A shutdown signals the children too, so one that e
 signal counts as cut short as well. **That only covers 20 ms.** If the children are signaled any sooner
 than the orchestrator, their nodes can be failed, so signal the orchestrator first.
 
+The final list is printed once, for any mix of those signals. Only a second Ctrl-C ends the run at once,
+with no list.
+
 ## Keeping a record
     tmp/main run examples/rack.csv --breaker 3900 --duration 10s --record rack.rec
     tmp/main report rack.rec
@@ -240,6 +243,7 @@ for each event, including when it's carried on. If not, the program panics.
   the old record is put back, unless that fails too.
 - That a stuck child keeps its power until it has gone, or is given up on after 10 seconds.
   test/stuck_children.sh tries real ones, which get stuck as they start, run and exit.
+- That any mix of signals leaves the whole final list, and that a second Ctrl-C ends the run at once.
 - That a failed save is logged and tried again.
 - That an exit is taken in even if another process has the child's output open.
 - That 400 healthy nodes pass with only 1,024 open files, and that the run ends if a start fails with

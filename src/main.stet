@@ -6,6 +6,8 @@ import exec
 import io
 import sockets
 import system
+import tasks
+import unix
 import ./burn_in { BurnIn, Server }
 import ./faults { Fault }
 import ./nodes { Node, Period, Rules }
@@ -196,6 +198,35 @@ fn plan(servers: [Server], options: Run) -> BurnIn {
 }
 
 fn run(file: cli.File, options: Run) -> u8 {
+  // A run that begins is concluded, which decides whether the exit code is 0.
+  claim after prepare returned _ { conclude called }
+  claim if result == 0 { conclude returned 0 }
+
+  // The closure below can only take the Runner out of an optional.
+  var prepared: Runner? = prepare(file, options) catch refusal { return refuse(refusal.message) }
+
+  // Signals are caught until the list is out, however long that takes.
+  (code, received) = until_stopped(forever, () => {
+    edit orchestrator = prepared else panic("the run has been prepared")
+    _ = until_stopped(shutdown_grace, () => orchestrator.run())
+    tasks.uncanceled(forever, () => conclude(prepared.take() else panic("the run ends once")))
+  })
+
+  none = take prepared else panic("the run has ended")
+  if code != 3 and received is some(signal) { Signals.exit_with_signal(signal) }
+  code
+}
+
+// Cancels `work` at SIGINT, SIGTERM or SIGHUP, and returns the strongest that came. SIGINT is
+// caught apart from the others, or it would count as a second Ctrl-C after any of them.
+fn until_stopped<R>(grace: Duration, work: fn() -> R) -> (R, unix.SignalKind?) {
+  ((result, other), ctrl_c) =
+    sockets.until_signal([:int], grace, () => sockets.until_signal([:term, :hup], grace, work))
+  (result, if other is some(:term) { other } else { ctrl_c else other })
+}
+
+// Stops the children, saves the record and prints the final list. Returns the exit code.
+fn conclude(take orchestrator: Runner) -> u8 {
   // The final list is of all the nodes, and all of it is sent to standard output.
   claim after Runner.finish returned results {
     any report.final_list(listed) returned _ { listed == results }
@@ -212,17 +243,12 @@ fn run(file: cli.File, options: Run) -> u8 {
     any Runner.finish returned results { results.all(node => node.phase is :passed) }
   }
 
-  var orchestrator = prepare(file, options) catch refusal { return refuse(refusal.message) }
-  (_, received) =
-    sockets.until_signal([:int, :term, :hup], shutdown_grace, () => orchestrator.run())
   orchestrator.wind_down()
   var unsaved: io.Error? = none
   orchestrator.save() catch e { unsaved = e }
   results = orchestrator.finish()
   if unsaved is some(e) { _ = io.report(3, "burn-in: the record wasn't saved: {e}") }
-  if not print_list(results) or unsaved is not none { return 3 }
-  if received is some(signal) { Signals.exit_with_signal(signal) }
-  exit_code(results)
+  if print_list(results) and unsaved is none { exit_code(results) } else { 3 }
 }
 
 fn show_record(file: cli.File) -> u8 {
