@@ -67,7 +67,7 @@
 - The live table shows a node that's owed a restart from an earlier run as "restarting".
 - If the last save fails, the exit code is 3 even after a signal.
 - If the record is removed during a run, the next save makes it again. If a file with other contents
-  takes its place, that's left alone, and saves fail.
+  is moved into its place, that's left alone, and saves fail. One that's copied over it is overwritten.
 - A retest takes the technician's word that a child that outlived its kill is gone.
 - Holding the orchestrator up, as with Ctrl-Z, Ctrl-S, a slow save or a log that nobody reads, doesn't
   suspend the children. If a child goes unheard for `--hang-after` or longer that way, none of that time

@@ -94,6 +94,8 @@ A run is refused, with the record left as it was, if:
 If a save fails later, the log has a `not_saved` line, and the run goes on. It's tried again at each
 child's end, and when the run ends.
 
+**A file that's copied over a record in use, as by `cp`, is overwritten** at the next save, with no warning.
+
 **After SIGKILL or a second Ctrl-C, nobody sees whether the children died.** One that was stuck isn't in
 the record then, so look for it before you carry on.
 
@@ -140,8 +142,12 @@ pipe. So one that wrote anything meanwhile, to either stream, gets that time bac
 apart from the first 0.1 s. It never has more than `--hang-after` from the holdup's end. Standard error
 still isn't a sign of life.
 
-**A worker that can't be killed, as under sudo, may go on drawing power that isn't predicted,** since
-a node's power is released when its child's exit is seen.
+**A node can pass though it leaves a worker that can't be killed,** as under sudo or on bad hardware.
+Only the child itself is judged, and its node's power is released when its exit is seen. So such a worker
+may go on drawing power that isn't predicted.
+
+**A stress program mustn't use the terminal.** One that reads from it, as for a password, or changes its
+modes, is killed at once, and that uses an attempt.
 
 ## What's proved
 Reading the options and the rack file, and handing them to the proved code, is only tested. The proofs
