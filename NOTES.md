@@ -59,8 +59,8 @@
 - But after a signal, a child's end still counts if it had been killed as hung, if it outlives its
   kill, or if it had been asked to exit and does so with 0. Any other exit is taken in 20 ms late.
 - A repeat of SIGINT within 200 ms is taken for the same Ctrl-C. A SIGINT after another signal is the first.
-- If a signal can't be acted on for 10 seconds, as when nobody reads the log, it ends the run with no
-  list. Once it has been, the run waits for its list to be read, however long that takes.
+- If a signal can't be acted on for 10 seconds, as during a very slow save, it ends the run with no
+  list. Otherwise the run waits for its list to be read, however long that takes.
 - Only the length of a recorded node's duration counts, so a blank cell equals one that repeats
   `--duration`. In a record from before there was such a column, every node has the record's `--duration`.
 - `--duration` has to match the record's even if every node has a duration of its own.

@@ -185,8 +185,8 @@ don't rule out a panic, and they take the system's word for what each child prin
   its standard output was just found to have nothing waiting. That the checks come on time, by the right
   clock, is only tested.
 - Giving a child time back puts its kill off by the length of the holdup, but to no more than
-  `--hang-after` from then, and earns it no burn-in. Measuring a holdup, and finding the children that
-  wrote during it, is only tested.
+  `--hang-after` from then, and earns it no burn-in. Measuring a holdup, and giving that time to the
+  children that wrote during it, is only tested.
 - The orchestrator only decides to ask a child to exit once it has heard from it after its full
   duration. The first such output is enough, if it's heard in time. Two things are only tested: that
   older output isn't mistaken for it (see "Your own stress program"), and that SIGTERM is then sent to
@@ -196,8 +196,9 @@ don't rule out a panic, and they take the system's word for what each child prin
 - Until a run is interrupted, each exit that the event loop takes in is recorded for its own node, with
   the code or signal that was seen, even if it came just as the child was killed. None is dropped or
   reordered afterward.
-- A child is only recorded as killed by a signal after a check that its process is gone. That the
-  check is made for the right process, and finds one that's stuck, is only tested.
+- The exception is a report that a child was killed. If the process that was noted at its start isn't
+  found to be gone, the child goes on being watched, or is recorded as "no exit was seen". Noting that
+  process, and that a stuck one is really found, is only tested.
 - When a run is interrupted, each exit that's then seen is recorded in the same way, unless
   the child was cut short. One that had hung, earned its pass or outlived its kill never counts as cut
   short, and any other always does.
