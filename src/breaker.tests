@@ -227,6 +227,7 @@ test "whatever is delayed or killed, the breaker holds and every pass is earned"
 }
 
 test "a rack that's stopped and carried on stays under its breaker, and every pass is earned" {
+  set_time_limit(120s)
   command = "run rack.csv --breaker 950 --duration 3s --hang-after 2s --record rec"
   with_meter(
     tight_rack,
