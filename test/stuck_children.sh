@@ -4,10 +4,15 @@
 set -eu
 . "$(dirname "$0")/helpers.sh"
 
+is_in_kernel() { grep -qs '^State:.D' "/proc/$1/status"; }
+
+# Any process can be in that state for a moment, as when it waits for the disk.
+stays_in_kernel() { is_in_kernel "$1" && sleep 0.1 && is_in_kernel "$1"; }
+
 is_fifo_locked() {
   (: <> fifo) &
   sleep 0.1
-  grep -qs '^State:.D' "/proc/$!/status"
+  stays_in_kernel $!
 }
 
 # Until `unlock_fifo`, whatever opens the FIFO can't be killed. A splice holds the FIFO's lock while
@@ -29,8 +34,8 @@ if ! (lock_fifo); then
   exit 0
 fi
 
-# Only one of a and b has room at a time. a's first child runs the commands in $1. Any other child
-# leaves the file overlap if that one is still there.
+# Only one of a and b has room at a time. a's first child runs the commands in $1, which can call
+# `stick`. Any other child leaves the file overlap if that one is still there.
 write_rack() {
   beat='while :; do echo beat; sleep 0.1; done'
   cat > b <<END
@@ -38,7 +43,10 @@ grep -qs '^State:.[^Z]' "/proc/\$(cat stuck.pid)/status" && touch overlap
 trap 'exit 0' TERM
 $beat
 END
-  { echo "if [ ! -e stuck.pid ]; then echo \$\$ > stuck.pid; $1; $beat; fi"; cat b; } > a
+  cat - b > a <<END
+stick() { : > sticking; : <> fifo; }
+if [ ! -e stuck.pid ]; then echo \$\$ > stuck.pid; $1; $beat; fi
+END
   printf 'name,idle,surge,stress,ramp\na,1,5,5,0s\nb,1,5,5,0s\n' > rack.csv
 }
 
@@ -48,15 +56,18 @@ start() {
   orchestrator=$!
 }
 
-is_stuck() { [ -s stuck.pid ] && grep -qs '^State:.D' "/proc/$(cat stuck.pid)/status"; }
+# A healthy shell also sleeps in the kernel whenever it starts a command, so its state isn't enough.
+is_stuck() { [ -e sticking ] && stays_in_kernel "$(cat stuck.pid)"; }
+
+expect_row() { grep -q "$1" out || { echo "expected a row like '$1', but got: $(cat out)"; exit 1; }; }
 
 # Says when a's child gets stuck, why it's killed, and whether it stays or goes 3 s after that.
 try_case() {
   lock_fifo
   case $1 in
-    starting) write_rack ': <> fifo' ;;
-    running) write_rack 'echo beat; : <> fifo' ;;
-    exiting) write_rack "trap ': <> fifo' TERM" ;;
+    starting) write_rack stick ;;
+    running) write_rack 'echo beat; stick' ;;
+    exiting) write_rack "trap stick TERM" ;;
   esac
 
   if [ "$2" = hang ]; then
@@ -72,7 +83,7 @@ try_case() {
   # While the child is there, it hasn't ended in the log or the record, and the run waits for it.
   killed_at=$(date +%s)
   sleep 3
-  is_stuck
+  is_stuck || { echo "the child isn't stuck: $(cat err out)"; exit 1; }
   if grep 'child=' err || "$PROGRAM" report rec | grep ': ' || is_gone "$orchestrator"; then
     echo "the child was taken to have ended"
     exit 1
@@ -82,7 +93,7 @@ try_case() {
   case $2-$3 in
     hang-goes)
       expect_exit_of "$orchestrator" 0
-      grep -q '^a     passed         1  hung after .*: signal 9$' out
+      expect_row '^a     passed         1  hung after .*: signal 9$'
       ;;
     signal-goes)
       expect_exit_of "$orchestrator" 143
@@ -92,7 +103,7 @@ try_case() {
       expect_exit_of "$orchestrator" "$([ "$2" = hang ] && echo 1 || echo 143)"
       waited=$(($(date +%s) - killed_at))
       [ "$waited" -ge 9 ] && [ "$waited" -le 13 ] || { echo "it waited for $waited s"; exit 1; }
-      grep -q '^a     failed             0  .*: no exit was seen$' out
+      expect_row '^a     failed             0  .*: no exit was seen$'
       if grep ended out; then exit 1; fi
       expect_text out 'b     unfinished         0'
 
@@ -112,12 +123,12 @@ try_case() {
 
 is_listed_without_a_record() {
   lock_fifo
-  write_rack 'echo beat; : <> fifo'
+  write_rack 'echo beat; stick'
   start
   await is_stuck
   kill -TERM "$orchestrator"
   expect_exit_of "$orchestrator" 143
-  grep -q '^a     failed             0  still there after .*: no exit was seen$' out
+  expect_row '^a     failed             0  still there after .*: no exit was seen$'
 }
 
 for when in starting running exiting; do
