@@ -1,9 +1,5 @@
 # Notes
 
-## Open questions
-- Should a short holdup count toward the duration of a child that was blocked on a full pipe? Today it
-  does if the child is heard again within `--hang-after`, as any other silence that short does.
-
 ## Rules that must always hold
 1. The breaker never trips: the predicted draw, surges and finished nodes included, is within the limit
    at every instant.
@@ -24,8 +20,8 @@
 10. A healthy child is asked to exit at its first output after its own node's duration, whatever the
     other nodes' durations are.
 11. A child that's still there keeps its power, isn't replaced, and is never listed as having ended.
-12. Pausing or stopping the orchestrator never fails a healthy node, within the limits in README.md, and
-    never earns a node a pass.
+12. Pausing or stopping the orchestrator never fails a healthy node, and never earns a node a pass,
+    within the limits in README.md.
 13. A pass that counts was earned at the duration that its node now has.
 
 ## Other rules

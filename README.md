@@ -142,6 +142,9 @@ pipe. So one that wrote anything meanwhile, to either stream, gets that time bac
 apart from the first 0.1 s. It never has more than `--hang-after` from the holdup's end. Standard error
 still isn't a sign of life.
 
+A holdup counts toward a child's duration if the child is heard again within `--hang-after`, like any
+silence that short, even if the child was blocked meanwhile. Beyond that, a pause never earns a pass.
+
 **A node can pass though it leaves a worker that can't be killed,** as under sudo or on bad hardware.
 Only the child itself is judged, and its node's power is released when its exit is seen. So such a worker
 may go on drawing power that isn't predicted.
