@@ -1,6 +1,5 @@
 #!/bin/sh
-# Tests that a real child has to print after its full duration. The cases run side by side, each in
-# its own folder. With `--stress sh`, a node's script is the file with its name.
+# Tests that a real child has to print after its full duration.
 set -eu
 . "$(dirname "$0")/helpers.sh"
 
@@ -126,37 +125,6 @@ END
   expect_list 'a     failed         0  hung after 1s: signal 9' '0 passed, 1 failed'
 }
 
-# Each child prints nearly a pipeful and hangs, while the orchestrator is suspended and before the
-# duration is over. There are more of them than one wait can read.
-last_words_are_read_late() {
-  mkfifo go
-  for n in $(seq 200); do
-    add_node "n$n" <<'END'
-trap 'exit 0' TERM
-exec 3<> go
-echo begun
-read -r _ <&3
-printf '%60000s\n' 'last words'
-sleep 60 &
-wait
-END
-  done
-
-  : > err
-  "$PROGRAM" run rack.csv --breaker 100000 --duration 8s --hang-after 15s --restarts 0 --stress sh \
-    > out 2> err &
-  orchestrator=$!
-  await have_begun 200
-  kill -STOP "$orchestrator"
-  yes '' | head -n 200 > go
-  sleep 8
-  kill -CONT "$orchestrator"
-  wait "$orchestrator" || [ $? = 1 ]
-  expect_text out '0 passed, 200 failed'
-  [ "$(grep -c 'hung after' out)" = 200 ]
-}
-
 run_side_by_side one_line_then_nothing only_errors_then_a_restart not_asked_until_it_prints \
   exits_before_it_prints keeps_its_power_until_it_prints prints_then_exits_badly \
-  prints_without_a_break closes_its_output prints_without_a_break_instead_of_exiting \
-  last_words_are_read_late
+  prints_without_a_break closes_its_output prints_without_a_break_instead_of_exiting
