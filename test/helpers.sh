@@ -116,6 +116,14 @@ expect_count() {
 # The whole final list is on standard input.
 expect_list() { diff - out; }
 
+# Checks that `report` exits with $1, and prints the list that the run just did. The record is
+# rack.rec, or else $2.
+expect_report() {
+  mv out listed
+  expect_exit "$1" "$PROGRAM" report "${2:-rack.rec}"
+  expect_list < listed
+}
+
 # Takes what the message has to say, and then the command. That has to start nothing, and leave any
 # record as it was.
 expect_refusal() {
