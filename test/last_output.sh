@@ -3,18 +3,8 @@
 set -eu
 . "$(dirname "$0")/helpers.sh"
 
-# Takes the exit code to expect, and then more options.
-burn() {
-  expected_code=$1
-  shift
-  expect_exit "$expected_code" "$PROGRAM" run rack.csv --duration 1s --stress sh "$@"
-}
-
-# Compares the final list with these lines. Real times vary, so their tenths are left out.
-expect_list() {
-  printf '%s\n' 'NODE  RESULT  RESTARTS  CHILDREN' "$@" > expected
-  sed -E 's/(after [0-9]+)\.[0-9]s/\1s/' out | diff expected -
-}
+# Real times vary, so this takes the tenths out of those in the final list.
+drop_tenths() { sed -i -E 's/(after [0-9]+)\.[0-9]s/\1s/' out; }
 
 one_line_then_nothing() {
   add_node a <<'END'
@@ -22,8 +12,13 @@ trap 'exit 0' TERM
 echo begun
 while :; do sleep 0.1; done
 END
-  burn 1 --breaker 1000 --hang-after 2s --restarts 0
-  expect_list 'a     failed         0  hung after 2s: signal 9' '0 passed, 1 failed'
+  expect_exit 1 burn --duration 1s --stress sh --breaker 1000 --hang-after 2s --restarts 0
+  drop_tenths
+  expect_list <<END
+NODE  RESULT  RESTARTS  CHILDREN
+a     failed         0  hung after 2s: signal 9
+0 passed, 1 failed
+END
 }
 
 only_errors_then_a_restart() {
@@ -33,9 +28,14 @@ echo begun
 if [ "$1" = 1 ]; then while :; do echo stalled >&2; sleep 0.1; done; fi
 while :; do echo beat; sleep 0.1; done
 END
-  burn 0 --breaker 1000 --hang-after 2s --restarts 1
-  expect_list 'a     passed         1  hung after 2s: signal 9' \
-    '                        ran the full duration: exit code 0' '1 passed, 0 failed'
+  expect_exit 0 burn --duration 1s --stress sh --breaker 1000 --hang-after 2s --restarts 1
+  drop_tenths
+  expect_list <<END
+NODE  RESULT  RESTARTS  CHILDREN
+a     passed         1  hung after 2s: signal 9
+                        ran the full duration: exit code 0
+1 passed, 0 failed
+END
 }
 
 not_asked_until_it_prints() {
@@ -47,8 +47,12 @@ trap 'exit 0' TERM
 echo two
 while :; do sleep 0.1; done
 END
-  burn 0 --breaker 1000 --hang-after 4s --restarts 0
-  expect_list 'a     passed         0  ran the full duration: exit code 0' '1 passed, 0 failed'
+  expect_exit 0 burn --duration 1s --stress sh --breaker 1000 --hang-after 4s --restarts 0
+  expect_list <<END
+NODE  RESULT  RESTARTS  CHILDREN
+a     passed         0  ran the full duration: exit code 0
+1 passed, 0 failed
+END
 }
 
 exits_before_it_prints() {
@@ -58,8 +62,13 @@ echo begun
 sleep 2
 exit 0
 END
-  burn 1 --breaker 1000 --hang-after 4s --restarts 0
-  expect_list 'a     failed         0  ended early after 2s: exit code 0' '0 passed, 1 failed'
+  expect_exit 1 burn --duration 1s --stress sh --breaker 1000 --hang-after 4s --restarts 0
+  drop_tenths
+  expect_list <<END
+NODE  RESULT  RESTARTS  CHILDREN
+a     failed         0  ended early after 2s: exit code 0
+0 passed, 1 failed
+END
 }
 
 keeps_its_power_until_it_prints() {
@@ -77,9 +86,13 @@ mkdir busy || exit 9
 trap 'rmdir busy; exit 0' TERM
 while :; do echo beat; sleep 0.1; done
 END
-  burn 0 --breaker 600 --hang-after 4s --restarts 0
-  expect_list 'a     passed         0  ran the full duration: exit code 0' \
-    'b     passed         0  ran the full duration: exit code 0' '2 passed, 0 failed'
+  expect_exit 0 burn --duration 1s --stress sh --breaker 600 --hang-after 4s --restarts 0
+  expect_list <<END
+NODE  RESULT  RESTARTS  CHILDREN
+a     passed         0  ran the full duration: exit code 0
+b     passed         0  ran the full duration: exit code 0
+2 passed, 0 failed
+END
 }
 
 prints_then_exits_badly() {
@@ -91,8 +104,12 @@ trap 'exit 4' TERM
 echo two
 while :; do sleep 0.1; done
 END
-  burn 1 --breaker 1000 --hang-after 4s --restarts 0
-  expect_list 'a     failed         0  ran the full duration: exit code 4' '0 passed, 1 failed'
+  expect_exit 1 burn --duration 1s --stress sh --breaker 1000 --hang-after 4s --restarts 0
+  expect_list <<END
+NODE  RESULT  RESTARTS  CHILDREN
+a     failed         0  ran the full duration: exit code 4
+0 passed, 1 failed
+END
 }
 
 prints_without_a_break() {
@@ -101,8 +118,12 @@ trap 'exit 0' TERM
 yes &
 wait
 END
-  burn 0 --breaker 1000 --restarts 0
-  expect_list 'a     passed         0  ran the full duration: exit code 0' '1 passed, 0 failed'
+  expect_exit 0 burn --duration 1s --stress sh --breaker 1000 --restarts 0
+  expect_list <<END
+NODE  RESULT  RESTARTS  CHILDREN
+a     passed         0  ran the full duration: exit code 0
+1 passed, 0 failed
+END
 }
 
 closes_its_output() {
@@ -112,8 +133,13 @@ echo begun
 exec >&-
 while :; do sleep 0.1; done
 END
-  burn 1 --breaker 1000 --hang-after 2s --restarts 0
-  expect_list 'a     failed         0  hung after 2s: signal 9' '0 passed, 1 failed'
+  expect_exit 1 burn --duration 1s --stress sh --breaker 1000 --hang-after 2s --restarts 0
+  drop_tenths
+  expect_list <<END
+NODE  RESULT  RESTARTS  CHILDREN
+a     failed         0  hung after 2s: signal 9
+0 passed, 1 failed
+END
 }
 
 prints_without_a_break_instead_of_exiting() {
@@ -121,8 +147,13 @@ prints_without_a_break_instead_of_exiting() {
 trap '' TERM
 yes
 END
-  burn 1 --breaker 1000 --hang-after 1s --restarts 0
-  expect_list 'a     failed         0  hung after 1s: signal 9' '0 passed, 1 failed'
+  expect_exit 1 burn --duration 1s --stress sh --breaker 1000 --hang-after 1s --restarts 0
+  drop_tenths
+  expect_list <<END
+NODE  RESULT  RESTARTS  CHILDREN
+a     failed         0  hung after 1s: signal 9
+0 passed, 1 failed
+END
 }
 
 run_side_by_side one_line_then_nothing only_errors_then_a_restart not_asked_until_it_prints \

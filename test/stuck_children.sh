@@ -1,6 +1,5 @@
 #!/bin/sh
-# Tests real children that outlive their kill, because they're asleep in the kernel. With
-# `--stress sh`, a node's script is the file with its name.
+# Tests real children that outlive their kill, because they're asleep in the kernel.
 set -eu
 . "$(dirname "$0")/helpers.sh"
 
@@ -36,45 +35,39 @@ fi
 
 # Only one of a and b has room at a time. a's first child runs the commands in $1, which can call
 # `stick`. Any other child leaves the file overlap if that one is still there.
-write_rack() {
-  beat='while :; do echo beat; sleep 0.1; done'
+write_sticking_pair() {
   cat > b <<END
 grep -qs '^State:.[^Z]' "/proc/\$(cat stuck.pid)/status" && touch overlap
-trap 'exit 0' TERM
-$beat
+$healthy
 END
   cat - b > a <<END
 stick() { : > sticking; : <> fifo; }
 if [ ! -e stuck.pid ]; then echo \$\$ > stuck.pid; $1; $beat; fi
 END
-  printf 'name,idle,surge,stress,ramp\na,1,5,5,0s\nb,1,5,5,0s\n' > rack.csv
+  write_rack 1,5,5,0s a b
 }
 
-start() {
-  : > err
-  "$PROGRAM" run rack.csv --breaker 6 --duration 1s --stress sh "$@" > out 2> err &
-  orchestrator=$!
-}
+start_pair() { start_burn --breaker 6 --duration 1s --stress sh "$@"; }
 
 # A healthy shell also sleeps in the kernel whenever it starts a command, so its state isn't enough.
 is_stuck() { [ -e sticking ] && stays_in_kernel "$(cat stuck.pid)"; }
 
-expect_row() { grep -q "$1" out || { echo "expected a row like '$1', but got: $(cat out)"; exit 1; }; }
+expect_row() { grep -q "$1" out || fail "expected a row like '$1', but got: $(cat out)"; }
 
 # Says when a's child gets stuck, why it's killed, and whether it stays or goes 3 s after that.
 try_case() {
   lock_fifo
   case $1 in
-    starting) write_rack stick ;;
-    running) write_rack 'echo beat; stick' ;;
-    exiting) write_rack "trap stick TERM" ;;
+    starting) write_sticking_pair stick ;;
+    running) write_sticking_pair 'echo beat; stick' ;;
+    exiting) write_sticking_pair "trap stick TERM" ;;
   esac
 
   if [ "$2" = hang ]; then
-    start --hang-after 2s --record rec
+    start_pair --hang-after 2s --record rack.rec
     await grep -q '^warn: hang' err
   else
-    start --record rec
+    start_pair --record rack.rec
     await is_stuck
     sleep 0.5
     kill -TERM "$orchestrator"
@@ -83,10 +76,9 @@ try_case() {
   # While the child is there, it hasn't ended in the log or the record, and the run waits for it.
   killed_at=$(date +%s)
   sleep 3
-  is_stuck || { echo "the child isn't stuck: $(cat err out)"; exit 1; }
-  if grep 'child=' err || "$PROGRAM" report rec | grep ': ' || is_gone "$orchestrator"; then
-    echo "the child was taken to have ended"
-    exit 1
+  is_stuck || fail "the child isn't stuck: $(cat err out)"
+  if grep 'child=' err || "$PROGRAM" report rack.rec | grep ': ' || is_gone "$orchestrator"; then
+    fail "the child was taken to have ended"
   fi
 
   [ "$3" = stays ] || unlock_fifo
@@ -102,29 +94,29 @@ try_case() {
     *-stays)
       expect_exit_of "$orchestrator" "$([ "$2" = hang ] && echo 1 || echo 143)"
       waited=$(($(date +%s) - killed_at))
-      [ "$waited" -ge 9 ] && [ "$waited" -le 13 ] || { echo "it waited for $waited s"; exit 1; }
+      [ "$waited" -ge 9 ] && [ "$waited" -le 13 ] || fail "it waited for $waited s"
       expect_row '^a     failed             0  .*: no exit was seen$'
-      if grep ended out; then exit 1; fi
+      expect_count out ended 0
       expect_text out 'b     unfinished         0'
 
-      start --record rec
+      start_pair --record rack.rec
       expect_exit_of "$orchestrator" 2
       expect_text err 'a child of a outlived its kill'
 
       unlock_fifo
       await is_gone "$(cat stuck.pid)"
-      start --record rec --retest a
+      start_pair --record rack.rec --retest a
       expect_exit_of "$orchestrator" 0
       ;;
   esac
 
-  [ ! -e overlap ] || { echo "a child was started beside the stuck one"; exit 1; }
+  [ ! -e overlap ] || fail "a child was started beside the stuck one"
 }
 
 is_listed_without_a_record() {
   lock_fifo
-  write_rack 'echo beat; stick'
-  start
+  write_sticking_pair 'echo beat; stick'
+  start_pair
   await is_stuck
   kill -TERM "$orchestrator"
   expect_exit_of "$orchestrator" 143
