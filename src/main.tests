@@ -59,6 +59,29 @@ test "by default a child may be silent for 30 seconds, and a node gets 2 restart
   })
 }
 
+test "a simulated node has its faults in order, one for each child" with scenarios {
+  with_tool(() => {
+    scenarios.write_file(
+      "faults.csv",
+      """
+        name,idle,surge,stress,ramp,faults
+        good,100,500,300,200ms,
+        bad,100,500,300,200ms,crash@0s hang@0s crash@0s
+        """,
+    )
+    result = run_command("run faults.csv --breaker 2000 --duration 500ms --hang-after 2s")
+    expect result.exit_code == 1 and result.stdout == """
+      NODE  RESULT  RESTARTS  CHILDREN
+      good  passed         0  ran the full duration: exit code 0
+      bad   failed         2  ended early after 0s: exit code 1
+                              hung after 2s: signal 9
+                              ended early after 0s: exit code 1
+      1 passed, 1 failed
+
+      """
+  })
+}
+
 test "a node's own duration takes the place of --duration, for each of its children"
     with scenarios {
   with_tool(() => {
@@ -160,6 +183,23 @@ test "only a second Ctrl-C keeps the final list from being printed once" (
       0 passed, 1 failed, 2 unfinished
 
       """
+  })
+}
+
+test "a run ends by SIGTERM if that came, or else by SIGINT, or else by SIGHUP" with scenarios {
+  signals = [each(StopSignal.all), each(StopSignal.all)]
+  with_tool(() => {
+    Exec.register("burn", Script { steps: [:sleep(1000h)] })
+    process = start_command("run rack.csv --breaker 700 --duration 10s --stress burn")
+    wait(1s)
+    Exec.signal.answer_next(:done)  // The kill has no effect, so the run takes 10 s to end.
+    for signal in signals {
+      process.signal(signal.kind)
+      wait(100ms)
+    }
+
+    expected = if signals.has(:term) { 143 } else if signals.has(:int) { 130 } else { 129 }
+    expect process.wait_for_exit(11s) == expected
   })
 }
 

@@ -52,6 +52,21 @@ n2    unfinished         0
 END
 }
 
+nothing_is_recorded_of_a_failed_start() {
+  write_rack "$usual_cells" a b
+  write_broken_program
+  expect_exit 1 burn --breaker 600 --duration 500ms --stress ./broken --record rack.rec
+  expect_text err not_started
+  expect_list <<END
+NODE  RESULT      RESTARTS  CHILDREN
+a     unfinished         0
+b     unfinished         0
+0 passed, 0 failed, 2 unfinished
+END
+  expect_report 1
+  expect_refusal record "$PROGRAM" report rack.csv
+}
+
 # The first child of n1 moves the program away and crashes, and n2 puts it back as it exits.
 program_is_missing_for_a_while() {
   write_rack 10,30,20,100ms n1 n2
@@ -80,4 +95,4 @@ END
 }
 
 run_in_turn too_few_files too_few_files_with_a_record files_for_only_one_child \
-  program_never_starts program_is_missing_for_a_while
+  program_never_starts nothing_is_recorded_of_a_failed_start program_is_missing_for_a_while

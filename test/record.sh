@@ -119,4 +119,19 @@ END
   [ "$(ls -A kept)" = rack.rec ] || fail "a save left files behind: $(ls -A kept)"
 }
 
-run_in_turn one_record_through_many_runs second_run_is_kept_out folder_is_moved_away
+# The first run's list is more than a pipe holds, so that run waits for it to be read.
+record_is_free_while_the_list_waits() {
+  write_rack 1,2,2,0s "$(printf 'n%070000d' 0)"
+  set -- --stress false --record rack.rec --breaker 2 --duration 1s --restarts 0
+  mkfifo list
+  burn "$@" > list 2> first.err &
+  first=$!
+  exec 3< list
+  head -c 4 <&3 > /dev/null
+  expect_exit 1 burn "$@"
+  cat <&3 > /dev/null
+  expect_exit_of "$first" 1
+}
+
+run_in_turn one_record_through_many_runs second_run_is_kept_out folder_is_moved_away \
+  record_is_free_while_the_list_waits

@@ -3,6 +3,50 @@
 set -eu
 . "$(dirname "$0")/helpers.sh"
 
+# high's surge is furthest above its stress draw, and on 700 W the nodes only fit one at a time.
+write_uneven_rack() {
+  cat > rack.csv <<END
+name,idle,surge,stress,ramp
+low,100,400,300,200ms
+high,100,500,300,200ms
+tie,100,400,300,200ms
+END
+}
+
+too_little_power() {
+  write_uneven_rack
+  expect_refusal idle burn --breaker 299 --duration 1s
+  expect_refusal high burn --breaker 699 --duration 1s
+}
+
+order_of_starts() {
+  write_uneven_rack
+  echo "[ ! -e last ] || exit 9; trap 'echo high > last; exit 0' TERM; $beat" > high
+  echo "grep -qx high last || exit 9; trap 'echo low > last; exit 0' TERM; $beat" > low
+  echo "grep -qx low last || exit 9; $healthy" > tie
+  expect_exit 0 burn --breaker 700 --duration 500ms --restarts 0 --stress sh
+  expect_list <<END
+NODE  RESULT  RESTARTS  CHILDREN
+low   passed         0  ran the full duration: exit code 0
+high  passed         0  ran the full duration: exit code 0
+tie   passed         0  ran the full duration: exit code 0
+3 passed, 0 failed
+END
+}
+
+restart_goes_first() {
+  echo "[ \$1 = 1 ] && kill -TERM \$\$; trap ': > a.done; exit 0' TERM; $beat" | add_node a
+  echo "[ -e a.done ] || exit 9; $healthy" | add_node b
+  expect_exit 0 burn --breaker 600 --duration 500ms --restarts 1 --stress sh
+  expect_list <<END
+NODE  RESULT  RESTARTS  CHILDREN
+a     passed         1  ended early after 0s: signal 15
+                        ran the full duration: exit code 0
+b     passed         0  ran the full duration: exit code 0
+2 passed, 0 failed
+END
+}
+
 simulated_faults() {
   cat > rack.csv <<END
 name,idle,surge,stress,ramp,faults
@@ -57,6 +101,6 @@ large_rack() {
   expect_count err '^info: restart' 25
 }
 
-run_side_by_side simulated_faults output_is_held_open 'workers_end_at KILL 137' \
-  'workers_end_at TERM 143'
+run_side_by_side too_little_power order_of_starts restart_goes_first simulated_faults \
+  output_is_held_open 'workers_end_at KILL 137' 'workers_end_at TERM 143'
 run_in_turn large_rack
