@@ -32,7 +32,11 @@ test "a pause while the children are being started doesn't make one look hung" {
   Exec.register(self_exe, Script { ..healthy(), steps: [ScriptStep.sleep(1s)] + heartbeats(60) })
   with Clock = PausingClock { after: 1s * each(0..4), reads_before: each(0..20), pause: 4s } {
     nodes = tasks.limit_waits(9s, () => burn(["a", "b"], 5000))
-    expect nodes.all(node => node.phase is :running(_, _, _) and node.attempts == [])
+
+    // Both had been heard, and were still at work when the run was canceled.
+    expect starts() == "a b" and Log.lines.count(line => line.starts_with("info: surge")) == 2
+    expect Exec.signals == [:kill, :kill] and not Log.lines.any(line => line.starts_with("warn"))
+    expect nodes.all(node => node.phase is :waiting and node.attempts == [])
   }
 }
 

@@ -279,11 +279,9 @@ test "a shutdown fails no node whose child it reaches up to 20 ms sooner" (
     servers.push(Server { name: "n{at}", profile: server, duration })
   }
 
-  burn_in = BurnIn.new(servers, 5000, Rules { ..rules, restarts: 0 })
-  var runner = Runner.new(burn_in, :simulated(servers.map(_ => [])))
-  tasks.limit_waits(2500ms, () => runner.run())
-  runner.wind_down()
-  for at, node in runner.finish() {
+  nodes =
+    tasks.limit_waits(2500ms, () => burn_servers(servers, 5000, Rules { ..rules, restarts: 0 }))
+  for at, node in nodes {
     // A script only reaches its exit when it's waited for, so the kill can get ahead of a pass.
     (doing, _, code) = children[at]
     has_earned_pass = doing is :exiting and code == 0

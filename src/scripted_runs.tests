@@ -1,5 +1,6 @@
 // Runs the event loop on scripted children, in simulated time.
 import exec { FakeExec, Script, Scripts }
+import tasks
 import ./burn_in { BurnIn, Server }
 import ./child_scripts { healthy }
 import ./nodes { Node, Rules, Status }
@@ -26,9 +27,11 @@ pub fn plan(node: Text, scripts: [Script]) {
   for script in scripts { Exec.register_once(self_exe, script, [node]) }
 }
 
+// The run ends as main's does, even if the caller cancels it.
 pub fn burn_servers(servers: [Server], breaker: Watts, limits: Rules = rules) -> List<Node> {
   var runner = Runner.new(BurnIn.new(servers, breaker, limits), :simulated(servers.map(_ => [])))
   runner.run()
+  tasks.uncanceled(forever, () => runner.wind_down())
   runner.finish()
 }
 
