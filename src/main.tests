@@ -3,35 +3,12 @@ import exec { Script }
 import unix
 import extra/tui
 import server/scenarios { CommandResult, HostProcess, run_command, start_command, wait }
-
-const rack = """
-  name,idle,surge,stress,ramp,faults
-  web,100,500,300,2s,
-  cache,100,500,300,2s,crash@3s
-  db,100,500,300,2s,hang@1s crash@0s crash@9s
-  """
-
-// The children are real copies of main too.
-fn with_tool(scene: fn()) {
-  files: [(Str, [u8])] = [("rack.csv", rack), ("empty.csv", "name,idle,surge,stress,ramp\n")]
-  scenarios.run(main, autostart: false, files: files, other_programs: _ => main(), scene)
-}
+import ./sample_rack { header, whole_run, with_tool }
 
 test "the final list has each node's result, restarts and exits" with scenarios {
   with_tool(() => {
     result = run_command("run rack.csv --breaker 1000 --duration 10s --hang-after 4s")
-    expect result.exit_code == 1
-    expect result.stdout == """
-      NODE   RESULT  RESTARTS  CHILDREN
-      web    passed         0  ran the full duration: exit code 0
-      cache  passed         1  ended early after 3s: exit code 1
-                               ran the full duration: exit code 0
-      db     failed         2  hung after 5s: signal 9
-                               ended early after 0s: exit code 1
-                               ended early after 9s: exit code 1
-      2 passed, 1 failed
-
-      """
+    expect result.exit_code == 1 and result.stdout == whole_run
   })
 }
 
@@ -250,6 +227,7 @@ test "a run that can't begin says why, and exits with 2" with scenarios {
   refused = each(Refused.all)
   with_tool(() => {
     Exec.only_scripts = true
+    scenarios.write_file("empty.csv", header)
     result = run_command("run {refused.arguments}")
     expect result.exit_code == 2 and result.stdout == ""
     expect result.stderr.contains(refused.message)

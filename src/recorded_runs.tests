@@ -6,33 +6,12 @@ import server/scenarios {
   start_command, wait, write_file,
 }
 import ./main as tool
+import ./sample_rack { cache, db, header, web, whole_run, with_tool }
 
 with scenarios
 
-const header = "name,idle,surge,stress,ramp,faults\n"
-const web = "web,100,500,300,2s,\n"
-const cache = "cache,100,500,300,2s,crash@3s\n"
-const db = "db,100,500,300,2s,hang@1s crash@2s crash@9s\n"
-
 // On this breaker, the nodes run one at a time.
 const command = "run rack.csv --breaker 700 --duration 10s --hang-after 4s --record rec"
-
-const whole_run = """
-  NODE   RESULT  RESTARTS  CHILDREN
-  web    passed         0  ran the full duration: exit code 0
-  cache  passed         1  ended early after 3s: exit code 1
-                           ran the full duration: exit code 0
-  db     failed         2  hung after 5s: signal 9
-                           ended early after 2s: exit code 1
-                           ended early after 9s: exit code 1
-  2 passed, 1 failed
-
-  """
-
-fn with_tool(scene: fn()) {
-  files: [(Str, [u8])] = [("rack.csv", header + web + cache + db)]
-  scenarios.run(tool.main, autostart: false, files: files, other_programs: _ => tool.main(), scene)
-}
 
 // The nodes whose children have been started so far, in order.
 fn starts() -> Text { Exec.calls.map(words => words[words.size - 1]).join(" ") }
