@@ -1,8 +1,8 @@
 // The whole rack's burn-in. It ties each node's phase to its power, and decides who starts next.
 // It uses no ports: the runner tells it what happened, and carries out what it decides.
 import ./nodes {
-  History, Node, Order, Period, Phase, Rules, Status, has_missed_deadline, has_restart_coming,
-  has_run_its_time,
+  History, Node, Order, Period, Phase, Rules, Status, differ_only_in_deadline, has_missed_deadline,
+  has_restart_coming, has_run_its_time,
 }
 import ./power { Load, Profile, Watts, admits, reserved_power, share_of, with_load }
 import ./schedule {
@@ -24,7 +24,7 @@ spec fn is_accounted_for(phase: Phase, load: Load) -> Bool {
   match phase {
     :waiting | :resuming | :passed | :failed => load is :idle
     :starting(_) => load is :starting
-    :running(_, _, _) | :finishing(_, _) => load is :running(_)
+    :running(_, _) | :finishing(_, _) => load is :running(_)
     :killing(_) | :stuck => load is :starting | :running(_)
     :restarting => load is :kept
   }
@@ -281,15 +281,16 @@ pub fn BurnIn.hear(edit self, node: Size) -> Duration? {
 
   // A child's burn-in and its surge are both timed from its first output.
   claim if (old @nodes)[node].phase is :starting(_) {
-    @nodes[node].phase is :running(since, _, _)
-      and since == @schedule.now
-      and @schedule.slots[node].load == :running(since + @schedule.slots[node].profile.ramp)
+    @nodes[node].phase is :running(progress, _)
+      and progress.since == @schedule.now
+      and @schedule.slots[node].load
+        == :running(progress.since + @schedule.slots[node].profile.ramp)
   } else {
     @schedule.slots == old @schedule.slots
   }
 
   // Every output puts off the deadline, and not just the first.
-  claim if @nodes[node].phase is :running(_, deadline, _) {
+  claim if @nodes[node].phase is :running(_, deadline) {
     deadline == @schedule.now + @nodes[node].rules.hang_after
   }
 
@@ -304,7 +305,8 @@ pub fn BurnIn.hear(edit self, node: Size) -> Duration? {
 // See `Node.excuse`.
 pub fn BurnIn.excuse(edit self, node: Size, held_up: Duration) {
   require node < @nodes.size
-  claim differ_only_at(old @nodes, @nodes, node) and @nodes[node].phase == (old @nodes)[node].phase
+  claim differ_only_at(old @nodes, @nodes, node)
+  claim differ_only_in_deadline((old @nodes)[node].phase, @nodes[node].phase)
 
   @nodes[node].excuse(held_up, @schedule.now)
 }
@@ -313,8 +315,8 @@ pub fn BurnIn.excuse(edit self, node: Size, held_up: Duration) {
 pub fn BurnIn.end_duration(edit self, node: Size, is_pipe_empty: Bool) {
   require node < @nodes.size
   claim differ_only_at(old @nodes, @nodes, node) and @schedule.slots == old @schedule.slots
-  claim @nodes[node].phase is :running(_, _, stage)
-    and stage == if is_pipe_empty { :awaiting_output } else { :clearing_pipe }
+  claim @nodes[node].phase is :running(progress, _)
+    and progress.stage == if is_pipe_empty { :awaiting_output } else { :clearing_pipe }
 
   @nodes[node].end_duration(@schedule.now, is_pipe_empty)
 }

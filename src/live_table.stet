@@ -22,7 +22,7 @@ fn state_of(burn_in: BurnIn, node: Size) -> State {
   match burn_in.nodes[node].phase {
     :waiting => :waiting
     :starting(_) => :ramping
-    :running(_, _, _) => if is_ramping { :ramping } else { :stressing }
+    :running(_, _) => if is_ramping { :ramping } else { :stressing }
     :finishing(_, _) => :stopping
     :killing(_) => :killing
     :restarting | :resuming => :restarting
@@ -43,7 +43,7 @@ fn row(burn_in: BurnIn, position: Size) -> List<Text> {
   now = burn_in.schedule.now
   duration = node.rules.duration
   done = match node.phase {
-    :running(since, _, _) => min(now - since, duration)
+    :running(progress, _) => min(now - progress.since, duration)
     :finishing(_, _) | :passed => duration
     else => 0s
   }

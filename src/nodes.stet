@@ -13,12 +13,11 @@ pub fn Rules.for_node(self, own_duration: Period?) -> Rules {
   Rules { ..self, duration: own_duration else @duration }
 }
 
-// A `deadline` is when the child counts as hung, unless it's excused. Its burn-in counts from
-// `since`, which `hear` moves later to leave out time that nobody was watching.
+// A `deadline` is when the child counts as hung, and has no bearing on the burn-in that it earns.
 pub type Phase =
   | waiting
   | starting(deadline: Duration)  // The child hasn't printed anything yet.
-  | running(since: Duration, deadline: Duration, stage: Stage)
+  | running(progress: Progress, deadline: Duration)
   | finishing(ran: Duration, deadline: Duration)  // It has been asked to exit.
   | killing(ran: Duration)
   | restarting
@@ -26,6 +25,10 @@ pub type Phase =
   | passed
   | failed
   | stuck  // The child outlived its kill, so the node can't be restarted.
+
+// The burn-in that a running child has earned. That counts from `since`, which `hear` moves later
+// to leave out time that nobody was watching.
+pub data Progress { since: Duration, heard_at: Duration, stage: Stage }
 
 // How near a running child is to showing life after its full duration. Output doesn't say when it
 // was printed, so whatever is in the child's pipe when the duration is seen to be over doesn't
@@ -45,8 +48,34 @@ table Stage.after_read(self) -> Stage {
 }
 
 pub table Phase.has_child(self) -> Bool {
-  :starting(_) or :running(_, _, _) or :finishing(_, _) or :killing(_) => true
+  :starting(_) or :running(_, _) or :finishing(_, _) or :killing(_)    => true
   :waiting or :restarting or :resuming or :passed or :failed or :stuck => false
+}
+
+// Only a child that's yet to be killed has one.
+fn Phase.deadline(self) -> Duration? {
+  match self {
+    :starting(deadline) | :running(_, deadline) | :finishing(_, deadline) => deadline
+    :waiting | :killing(_) | :restarting | :resuming | :passed | :failed | :stuck => none
+  }
+}
+
+fn Phase.with_deadline(self, deadline: Duration) -> Phase {
+  match self {
+    :starting(_) => :starting(deadline)
+    :running(progress, _) => :running(progress, deadline)
+    :finishing(ran, _) => :finishing(ran, deadline)
+    :waiting | :killing(_) | :restarting | :resuming | :passed | :failed | :stuck => self
+  }
+}
+
+pub spec fn differ_only_in_deadline(before: Phase, after: Phase) -> Bool {
+  match before {
+    :starting(_) => after is :starting(_)
+    :running(progress, _) => after is :running(same, _) and same == progress
+    :finishing(ran, _) => after is :finishing(same, _) and same == ran
+    else => after == before
+  }
 }
 
 pub type Status = exited(Int) | killed(Int) | never_exited
@@ -92,17 +121,16 @@ pub fn History.fits(self, rules: Rules) -> Bool {
 pub fn History.is_stuck(self) -> Bool { @attempts.any(attempt => attempt.status is :never_exited) }
 
 // The most burn-in that a child can be credited with, unless it prints again.
-spec fn most_credit(phase: Phase) -> Duration {
+spec fn most_credit(phase: Phase, rules: Rules) -> Duration {
   match phase {
-    :running(since, deadline, _) => deadline - since
+    :running(progress, _) => progress.heard_at + rules.hang_after - progress.since
     :finishing(ran, _) => ran
     else => 0s
   }
 }
 
-// A running child's deadline is `hang_after` from when it was last heard.
 spec fn was_heard_after_duration(phase: Phase, rules: Rules) -> Bool {
-  phase is :running(since, deadline, _) and deadline >= since + rules.duration + rules.hang_after
+  phase is :running(progress, _) and progress.heard_at >= progress.since + rules.duration
 }
 
 // What has to be done to a child.
@@ -116,8 +144,6 @@ pub type Node {
   pub readonly attempts: List<Attempt> = [],
   // How many of the attempts are from earlier runs.
   pub readonly inherited: Size = 0,
-  // Its child doesn't count as hung before this. Any deadline that's set afterward is no earlier.
-  pub readonly excused_until: Duration = 0s,
 }
   // A node has passed exactly if one child ran the full duration and exited cleanly.
   claim (@phase is :passed) == @attempts.any(attempt => is_clean_run(attempt, @rules.duration))
@@ -130,16 +156,24 @@ pub type Node {
       was_heard_after_duration(old @phase, @rules)
     }
   }
-  claim if @phase is :running(_, _, :outlasted) { was_heard_after_duration(@phase, @rules) }
-  // Nothing else moves a running child on to its next stage.
-  claim every method except [hear, end_duration] {
-    if @phase is :running(_, _, _) { @phase == old @phase }
+  claim if @phase is :running(progress, _) and progress.stage is :outlasted {
+    was_heard_after_duration(@phase, @rules)
+  }
+  // A running child always has at least `hang_after` from when it was last heard.
+  claim if @phase is :running(progress, deadline) {
+    deadline >= progress.heard_at + @rules.hang_after
+  }
+  // Nothing else changes a running child's progress or its deadline.
+  claim every method except [hear, end_duration, excuse] {
+    if @phase is :running(_, _) { @phase == old @phase }
   }
   // Burn-in time is earned by signs of life, and by no more than `hang_after` for each, however
   // late it's read.
-  claim every method except [hear] { most_credit(@phase) <= max(most_credit(old @phase), 0s) }
+  claim every method except [hear] {
+    most_credit(@phase, @rules) <= max(most_credit(old @phase, @rules), 0s)
+  }
   claim every method {
-    most_credit(@phase) <= max(most_credit(old @phase), 0s) + @rules.hang_after
+    most_credit(@phase, @rules) <= max(most_credit(old @phase, @rules), 0s) + @rules.hang_after
   }
   // It gets all of its restarts and no more, and a failed node has a status for each child.
   claim match @phase {
@@ -155,7 +189,6 @@ pub type Node {
     @name == old @name and @rules == old @rules and @inherited == old @inherited
   }
   claim every method { @before_retest == old @before_retest }
-  claim every method except [excuse] { @excused_until == old @excused_until }
   // Only `end_attempt` records a child's end, or takes away a child that was started.
   claim every method except [end_attempt] { @attempts == old @attempts }
   claim every method except [end_attempt, undo_start] { @phase.has_child() or @phase == old @phase }
@@ -253,67 +286,66 @@ pub fn Node.await_response(edit self, now: Duration) {
     else => old @phase
   }
 
-  match @phase {
-    :starting(_) => @phase = :starting(now + @rules.hang_after)
-    :finishing(ran, _) => @phase = :finishing(ran, now + @rules.hang_after)
-    else => {}
+  if @phase is :starting(_) | :finishing(_, _) {
+    @phase = @phase.with_deadline(now + @rules.hang_after)
   }
 }
 
 // The child has printed something.
 pub fn Node.hear(edit self, now: Duration) {
   // Each child's burn-in starts over, from when it's first heard.
-  claim if old @phase is :starting(_) { @phase is :running(since, _, _) and since == now }
+  claim if old @phase is :starting(_) { @phase is :running(progress, _) and progress.since == now }
 
   // A child that's heard in time loses none of its burn-in.
-  claim if old @phase is :running(began, deadline, _) and now < deadline {
-    @phase is :running(since, _, _) and since == began
+  claim if old @phase is :running(before, _) and now < before.heard_at + @rules.hang_after {
+    @phase is :running(progress, _) and progress.since == before.since
   }
 
   // Output puts off the deadline of a child that's at work, and does nothing for any other.
-  claim if old @phase is :starting(_) | :running(_, _, _) {
-    @phase is :running(_, deadline, _) and deadline == now + @rules.hang_after
+  claim if old @phase is :starting(_) | :running(_, _) {
+    @phase is :running(progress, deadline)
+      and progress.heard_at == now
+      and deadline == now + @rules.hang_after
   } else {
     @phase == old @phase
   }
 
   // Output only shows life after the duration if the pipe has been cleared since that ended.
-  claim if @phase is :running(_, _, stage) and stage is not :under_way {
-    old @phase is :running(_, _, :awaiting_output | :outlasted)
-      or (old @phase is :running(_, _, :clearing_pipe) and stage is :awaiting_output)
+  claim if @phase is :running(progress, _) and progress.stage is not :under_way {
+    old @phase is :running(before, _)
+      and (before.stage is :awaiting_output | :outlasted
+        or (before.stage is :clearing_pipe and progress.stage is :awaiting_output))
   }
 
   // The first such output is enough, if it's heard in time.
-  claim if old @phase is :running(since, deadline, :awaiting_output | :outlasted) {
-    if now < deadline and now - since >= @rules.duration { @phase is :running(_, _, :outlasted) }
+  claim if old @phase is :running(before, _) and before.stage is :awaiting_output | :outlasted {
+    if now < before.heard_at + @rules.hang_after and now - before.since >= @rules.duration {
+      @phase is :running(progress, _) and progress.stage is :outlasted
+    }
   }
 
-  match @phase {
-    :starting(_) => @phase = :running(now, now + @rules.hang_after, :under_way)
-    :running(began, deadline, stage) => {
-      // Past the deadline, this program was held up, so the output may be old, and the child may
-      // have hung or filled its pipe since. Its burn-in carries on from where it was last heard.
-      since = if now < deadline { began } else { now - (deadline - began - @rules.hang_after) }
-      next: Stage = if now - since < @rules.duration { :under_way } else { stage.after_read() }
-      @phase = :running(since, now + @rules.hang_after, next)
-    }
-    else => {}  // Printing doesn't excuse a child from exiting.
+  heard = match @phase {
+    :starting(_) => Progress { since: now, heard_at: now, stage: :under_way }
+    :running(before, _) => before.after_output(now, @rules)
+    else => return  // Printing doesn't excuse a child from exiting.
   }
+
+  @phase = :running(heard, now + @rules.hang_after)
 }
 
-// When the child counts as hung, unless it's heard from first.
-fn Node.hangs_at(self) -> Duration? {
-  match @phase {
-    :starting(deadline) | :running(_, deadline, _) | :finishing(_, deadline) =>
-      max(deadline, @excused_until)
-    :waiting | :killing(_) | :restarting | :resuming | :passed | :failed | :stuck => none
-  }
+fn Progress.after_output(self, now: Duration, rules: Rules) -> Progress {
+  // Output is only read late if this program was held up. So it may be old, and the child may have
+  // hung or filled its pipe since. Its burn-in then carries on from where it was last heard.
+  is_late = now >= @heard_at + rules.hang_after
+  since = if is_late { now - (@heard_at - @since) } else { @since }
+  stage: Stage = if now - since < rules.duration { :under_way } else { @stage.after_read() }
+  Progress { since, heard_at: now, stage }
 }
 
 // This program was held up, and the child may have been blocked on a full pipe for all that time.
 // It gets the time back to respond in, but isn't taken to have shown life.
 pub fn Node.excuse(edit self, held_up: Duration, now: Duration) {
-  claim @phase == old @phase
+  claim differ_only_in_deadline(old @phase, @phase)
 
   // It gets back all of that time and no more, and has at most `hang_after` from now.
   claim every at: Duration {
@@ -329,25 +361,30 @@ pub fn Node.excuse(edit self, held_up: Duration, now: Duration) {
     }
   }
 
-  due = @hangs_at() else return
-  @excused_until = min(due + held_up, now + @rules.hang_after)
+  deadline = @phase.deadline() else return
+  put_off = min(deadline + held_up, now + @rules.hang_after)
+  if put_off > deadline { @phase = @phase.with_deadline(put_off) }
 }
 
 // The child's duration is over, and `end_duration` hasn't been told yet.
 pub fn Node.is_time_up(self, now: Duration) -> Bool {
-  @phase is :running(since, _, :under_way) and now - since >= @rules.duration
+  @phase is :running(Progress { since, stage: :under_way, .. }, _)
+    and now - since >= @rules.duration
 }
 
 // The child goes on running until it prints again. Its pipe has to be looked at after `now`.
 pub fn Node.end_duration(edit self, now: Duration, is_pipe_empty: Bool) {
   require @is_time_up(now)
-  claim old @phase is :running(since, deadline, _)
-    and now - since >= @rules.duration
-    and @phase
-      == :running(since, deadline, if is_pipe_empty { :awaiting_output } else { :clearing_pipe })
+  claim old @phase is :running(before, deadline)
+    and now - before.since >= @rules.duration
+    and @phase == :running(
+      Progress { ..before, stage: if is_pipe_empty { :awaiting_output } else { :clearing_pipe } },
+      deadline,
+    )
 
-  :running(since, deadline, _) = @phase else panic("its child is running")
-  @phase = :running(since, deadline, if is_pipe_empty { :awaiting_output } else { :clearing_pipe })
+  :running(progress, deadline) = @phase else panic("its child is running")
+  stage: Stage = if is_pipe_empty { :awaiting_output } else { :clearing_pipe }
+  @phase = :running(Progress { ..progress, stage }, deadline)
 }
 
 // When the child's time is up or `check` will have an order, unless it's heard from first.
@@ -358,23 +395,23 @@ pub fn Node.next_check(self) -> Duration? {
     }
   }
 
-  due = try @hangs_at()
+  deadline = try @phase.deadline()
   match @phase {
-    :running(since, _, :under_way | :outlasted) => min(since + @rules.duration, due)
-    else => due
+    :running(Progress { since, stage: :under_way | :outlasted, .. }, _) =>
+      min(since + @rules.duration, deadline)
+    else => deadline
   }
 }
 
 pub spec fn has_missed_deadline(node: Node, at: Duration) -> Bool {
   match node.phase {
-    :starting(deadline) | :running(_, deadline, _) | :finishing(_, deadline) =>
-      deadline <= at and node.excused_until <= at
+    :starting(deadline) | :running(_, deadline) | :finishing(_, deadline) => deadline <= at
     else => false
   }
 }
 
 pub spec fn has_run_its_time(node: Node, at: Duration) -> Bool {
-  node.phase is :running(since, _, :outlasted)
+  node.phase is :running(Progress { since, stage: :outlasted, .. }, _)
     and not has_missed_deadline(node, at)
     and at - since >= node.rules.duration
 }
@@ -383,7 +420,7 @@ pub spec fn has_run_its_time(node: Node, at: Duration) -> Bool {
 pub fn Node.has_gone_quiet(self, at: Duration) -> Bool {
   claim result == (has_missed_deadline(self, at) and @phase is not :finishing(_, _))
 
-  @phase is not :finishing(_, _) and @hangs_at() is some(due) and at >= due
+  @phase is not :finishing(_, _) and @phase.deadline() is some(deadline) and at >= deadline
 }
 
 // Judges a child that was still alive at `alive_at`, and whose output up to then has been heard.
@@ -396,13 +433,15 @@ pub fn Node.check(edit self, alive_at: Duration, now: Duration) -> Order? {
     none => @phase == old @phase
   }
 
-  has_hung = alive_at >= try @hangs_at()
+  has_hung = alive_at >= try @phase.deadline()
   match @phase {
     :starting(_) if has_hung => @phase = :killing(0s)
     :finishing(ran, _) if has_hung => @phase = :killing(ran)
-    :running(since, _, _) if has_hung => @phase = :killing(alive_at - since)
-    :running(since, deadline, :outlasted) if alive_at - since >= @rules.duration => {
-      @phase = :finishing(min(alive_at, deadline) - since, now + @rules.hang_after)
+    :running(progress, _) if has_hung => @phase = :killing(alive_at - progress.since)
+    :running(Progress { since, heard_at, stage: :outlasted }, _)
+        if alive_at - since >= @rules.duration => {
+      ran = min(alive_at, heard_at + @rules.hang_after) - since
+      @phase = :finishing(ran, now + @rules.hang_after)
       return :ask_to_exit
     }
     else => return none
@@ -419,7 +458,7 @@ pub fn Node.is_cut_short(self, status: Status) -> Bool {
   claim if @phase is :finishing(_, _) and status is :exited(0) { not result }
 
   // An interruption never fails a child that was at work, so long as it can be killed.
-  claim if @phase is :starting(_) | :running(_, _, _) | :finishing(_, _) and not result {
+  claim if @phase is :starting(_) | :running(_, _) | :finishing(_, _) and not result {
     status is :never_exited or (@phase is :finishing(_, _) and status is :exited(0))
   }
 
@@ -446,7 +485,7 @@ pub fn Node.end_attempt(edit self, status: Status, now: Duration) {
 
   attempt = match @phase {
     :starting(_) => Attempt { ending: :early, ran: 0s, status }
-    :running(since, _, _) => Attempt { ending: :early, ran: now - since, status }
+    :running(progress, _) => Attempt { ending: :early, ran: now - progress.since, status }
     :finishing(ran, _) => Attempt { ending: :full_duration, ran, status }
     :killing(ran) => Attempt { ending: :hung, ran, status }
     else => panic("the node has a child")
