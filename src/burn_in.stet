@@ -2,7 +2,7 @@
 // It uses no ports: the runner tells it what happened, and carries out what it decides.
 import ./nodes {
   History, Node, Order, Period, Phase, Rules, Status, differ_only_in_deadline, has_missed_deadline,
-  has_restart_coming, has_run_its_time,
+  has_restart_coming, has_run_its_time, is_waiting_for_child,
 }
 import ./power { Load, Profile, Watts, admits, reserved_power, share_of, with_load }
 import ./schedule {
@@ -239,28 +239,40 @@ pub fn BurnIn.start_next(edit self) -> Size? {
 }
 
 // The admitted node's child couldn't be started. This machine may be short of something, so no
-// other start is tried until a child has ended. It's also for a child that an interruption has cut
-// short, once its exit is seen.
+// other start is tried until a child has ended.
 pub fn BurnIn.undo_start(edit self, node: Size) {
   require node < @nodes.size
   claim differ_only_at(old @nodes, @nodes, node) and @is_on_hold
 
   // It uses no attempt, and a node that was owed a restart still is.
-  claim @nodes[node].attempts == (old @nodes)[node].attempts
-    and @nodes[node].phase is :waiting | :resuming | :restarting
-    and (@nodes[node].phase is :waiting) == (@nodes[node].attempts.size == 0)
-    and (@nodes[node].phase is :restarting) == (@nodes[node].attempts.size > @nodes[node].inherited)
+  claim @nodes[node].attempts == (old @nodes)[node].attempts and is_waiting_for_child(@nodes[node])
 
   @nodes[node].undo_start()
-  if @nodes[node].phase is :restarting {
-    some(reservation) = @reservations[node] else panic("an admitted node has a reservation")
-    @schedule.keep(reservation)
-  } else {
-    reservation = @reservations[node].take() else panic("an admitted node has a reservation")
-    @schedule.release(take reservation)
-  }
-
+  keep_or_release(edit @schedule, edit @reservations[node], @nodes[node].phase)
   @is_on_hold = true
+}
+
+// An interruption has ended the node's child, and its exit has been seen.
+pub fn BurnIn.cut_short(edit self, node: Size) {
+  require node < @nodes.size
+  claim differ_only_at(old @nodes, @nodes, node)
+
+  // This uses no attempt either.
+  claim @nodes[node].attempts == (old @nodes)[node].attempts and is_waiting_for_child(@nodes[node])
+
+  @nodes[node].cut_short()
+  keep_or_release(edit @schedule, edit @reservations[node], @nodes[node].phase)
+}
+
+// Settles the power of a node that no longer has a child, and is now in this phase.
+fn keep_or_release(edit schedule: Schedule, edit held: Reservation?, phase: Phase) {
+  if phase is :restarting {
+    some(reservation) = held else panic("an admitted node has a reservation")
+    schedule.keep(reservation)
+  } else {
+    reservation = held.take() else panic("an admitted node has a reservation")
+    schedule.release(take reservation)
+  }
 }
 
 // See `Node.await_response`.
@@ -340,17 +352,8 @@ pub fn BurnIn.end_attempt(edit self, node: Size, status: Status) {
 
   if status is not :never_exited { @is_on_hold = false }
   @nodes[node].end_attempt(status, @schedule.now)
-  match @nodes[node].phase {
-    :restarting => {
-      some(reservation) = @reservations[node] else panic("a node with a child has a reservation")
-      @schedule.keep(reservation)
-    }
-    :stuck => {}  // Its child may still be drawing power.
-    else => {
-      reservation = @reservations[node].take() else panic("a node with a child has a reservation")
-      @schedule.release(take reservation)
-    }
-  }
+  if @nodes[node].phase is :stuck { return }  // Its child may still be drawing power.
+  keep_or_release(edit @schedule, edit @reservations[node], @nodes[node].phase)
 }
 
 // The next time that a child needs checking or a surge ends, if either is to come.

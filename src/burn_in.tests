@@ -88,6 +88,17 @@ test "after a failed start, the node's power is as it was, and nothing starts un
   _ = rack.finish()
 }
 
+test "a child that's cut short uses no attempt, and only a restart's power is kept" {
+  var rack = rack_of([server, server], 5000)
+  expect rack.bring_up() == 0 and rack.bring_up() == 1
+  rack.end_attempt(1, :exited(1))
+  expect rack.bring_up() == 1
+  for node in 0..2 { rack.cut_short(node) }
+  expect rack.schedule.reserved() == 400
+  expect rack.finish().map(node => (node.phase, node.attempts.size))
+    == [(:waiting, 0), (:restarting, 1)]
+}
+
 test "a child that outlives its kill keeps its power" {
   var rack = rack_of([server, server], 600)
   expect rack.bring_up() == 0

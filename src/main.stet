@@ -39,8 +39,10 @@ claim never uses BurnIn.end_attempt except [Runner.listen, Runner.wind_down]
 claim never uses Node.end_attempt except [BurnIn.end_attempt]
 
 // Nor is a child's power given up in any other way, unless it never started or was cut short.
-claim never uses BurnIn.undo_start except [Runner.start_next, Runner.listen, Runner.wind_down]
+claim never uses BurnIn.undo_start except [Runner.start_next]
 claim never uses Node.undo_start except [BurnIn.undo_start]
+claim never uses BurnIn.cut_short except [Runner.listen, Runner.wind_down]
+claim never uses Node.cut_short except [BurnIn.cut_short]
 
 // This program writes nothing but a record, and that's only done as a run begins, or by its Runner.
 claim never uses files except [

@@ -189,9 +189,11 @@ pub type Node {
     @name == old @name and @rules == old @rules and @inherited == old @inherited
   }
   claim every method { @before_retest == old @before_retest }
-  // Only `end_attempt` records a child's end, or takes away a child that was started.
+  // Only `end_attempt` records a child's end, and only these three take a child away.
   claim every method except [end_attempt] { @attempts == old @attempts }
-  claim every method except [end_attempt, undo_start] { @phase.has_child() or @phase == old @phase }
+  claim every method except [end_attempt, undo_start, cut_short] {
+    @phase.has_child() or @phase == old @phase
+  }
 
 // The node carries on from its history. Its result isn't stored, but follows from its children.
 pub fn Node.new(name: Str, rules: Rules, history: History = History {}) -> Node {
@@ -265,13 +267,32 @@ pub fn Node.start(edit self, now: Duration) {
   @phase = :starting(now + @rules.hang_after)
 }
 
-// The child couldn't be started or was cut short, so the node waits as it did before.
+// The child couldn't be started, so the node waits as it did before.
 pub fn Node.undo_start(edit self) {
-  require @phase.has_child()
-  claim @phase is :waiting | :restarting | :resuming
-  claim (@phase is :restarting) == (@attempts.size > @inherited)
+  require @phase is :starting(_)
+  claim is_waiting_for_child(self)
 
-  @phase = match @attempts.size {
+  @phase = @phase_before_start()
+}
+
+// An interruption has ended the child, however long it had run. It's as if it had never started.
+pub fn Node.cut_short(edit self) {
+  require @phase.has_child()
+  claim is_waiting_for_child(self)
+
+  @phase = @phase_before_start()
+}
+
+// It's owed a restart if any of its children has failed, and keeps its power if that was in this
+// run.
+pub spec fn is_waiting_for_child(node: Node) -> Bool {
+  node.phase is :waiting | :restarting | :resuming
+    and (node.phase is :waiting) == (node.attempts.size == 0)
+    and (node.phase is :restarting) == (node.attempts.size > node.inherited)
+}
+
+fn Node.phase_before_start(self) -> Phase {
+  match @attempts.size {
     0 => :waiting
     ended => if ended == @inherited { :resuming } else { :restarting }
   }

@@ -85,6 +85,9 @@ pub fn Runner.finish(take self) -> List<Node> {
 
 // Returns when nothing more can happen, or the task is canceled.
 pub fn Runner.run(edit self) {
+  // No child is started once an interruption has been noticed.
+  claim before Runner.start_next(_) { last has_been_interrupted returned false }
+
   while not has_been_interrupted() {
     // Starting a child takes time, so the others are heard between one start and the next.
     has_started = @start_next()
@@ -109,7 +112,7 @@ fn has_been_interrupted() -> Bool { tasks.is_canceled() }
 // Kills any children that are left, and waits for their exits. One that's cut short uses no
 // attempt, but one that outlives its kill has to be listed, and known to the next run.
 pub fn Runner.wind_down(edit self) {
-  claim before BurnIn.undo_start(rack, node) {
+  claim before BurnIn.cut_short(rack, node) {
     last Runner.confirm_exit(_, source) returned some(status)
       and source == node
       and rack.nodes.get(node) is some(ended)
@@ -135,7 +138,7 @@ pub fn Runner.wind_down(edit self) {
   }
 
   claim after Runner.confirm_exit(_, node) returned some(_) {
-    BurnIn.end_attempt(_, node) called or BurnIn.undo_start(_, node) called
+    BurnIn.end_attempt(_, node) called or BurnIn.cut_short(_, node) called
   }
 
   _ = @update_clock()
@@ -268,7 +271,7 @@ fn Runner.listen(edit self, limit: Duration) {
   }
 
   claim after Runner.confirm_exit(_, node) returned some(_) {
-    BurnIn.end_attempt(_, node) called or BurnIn.undo_start(_, node) called
+    BurnIn.end_attempt(_, node) called or BurnIn.cut_short(_, node) called
   }
 
   // An exit is left out exactly if the run has been interrupted, and that cut the child short.
@@ -277,7 +280,7 @@ fn Runner.listen(edit self, limit: Duration) {
       or (rack.nodes.get(node) is some(ended) and not ended.is_cut_short(status))
   }
 
-  claim before BurnIn.undo_start(rack, node) {
+  claim before BurnIn.cut_short(rack, node) {
     last has_been_interrupted returned true
       and last Runner.confirm_exit(_, source) returned some(status)
       and source == node
@@ -430,7 +433,7 @@ fn Runner.watch(edit self, node: Size, take child: exec.Child, options: exec.Sto
 
 fn Runner.take_exit(edit self, node: Size, status: Status, is_interrupted: Bool) {
   if is_interrupted and @burn_in.nodes[node].is_cut_short(status) {
-    @burn_in.undo_start(node)
+    @burn_in.cut_short(node)
   } else {
     @end_attempt(node, status)
   }
