@@ -9,14 +9,14 @@ import ./nodes { Node, Status, has_missed_deadline }
 import ./programs { Program }
 import ./record { Record }
 import ./record_file { RecordFile }
+import ./stopwatch { Stopwatch, longest_wait, shortest_wait }
 
 pub type Runner {
   burn_in: BurnIn,
   program: Program,
   record: RecordFile?,
   display: Display,
-  began: MonotonicTime,
-  listened_at: Duration = 0s,  // When the children's pipes were last read.
+  stopwatch: Stopwatch,
   // They get no input, so they need no room to queue it.
   children: Children<Size> = Children<Size>.new(max_queued_bytes: 0),
   // The end of what each child has written to standard error, which is logged if it fails.
@@ -27,15 +27,9 @@ pub type Runner {
 
 type ChildProcess { pid: Int, killed_at: Duration? = none }
 
-const shortest_wait = 10ms  // A wait that runs out before it's answered hears nothing.
-const signal_lag = 20ms     // A signal can be noticed later than an exit that it came with.
+const signal_lag = 20ms  // A signal can be noticed later than an exit that it came with.
 const kept_error_bytes = 200
 const time_to_die = 10s  // A child that's still there this long after its kill is given up on.
-
-// What a round of the loop takes beyond `longest_round` is a holdup, as for Ctrl-Z. Waits are kept
-// short, or one could hide a holdup.
-const longest_wait = 50ms
-const longest_round = 100ms
 
 // By default an exit isn't reported until the child's output is closed, which is never if a process
 // outside its tree keeps it open.
@@ -53,7 +47,7 @@ pub fn Runner.new(
     program,
     record: take record,
     display: Display.new(),
-    began: Clock.monotonic(),
+    stopwatch: Stopwatch.new(),
   }
 }
 
@@ -98,7 +92,8 @@ pub fn Runner.run(edit self) {
 
     // A child is judged as of the time before its output was read. Otherwise a pause in this
     // program, as for Ctrl-Z, would look like silence from every child.
-    polled_at = @update_clock()
+    @update_clock()
+    polled_at = @stopwatch.now
     @listen((wake_at - polled_at).clamp(shortest_wait, longest_wait))
     if has_been_interrupted() { return }
     @end_durations()
@@ -141,14 +136,14 @@ pub fn Runner.wind_down(edit self) {
     BurnIn.end_attempt(_, node) called or BurnIn.cut_short(_, node) called
   }
 
-  _ = @update_clock()
+  @update_clock()
   for node in 0..@burn_in.nodes.size {
     if @burn_in.nodes[node].phase is not :killing(_) { @kill(node) }
   }
 
   while not @children.is_empty() {
     @children.wait()
-    _ = @update_clock()
+    @update_clock()
     while @children.next() is some(event) {
       :exited(node, run) = event else continue
       status = @confirm_exit(node, status_of(run)) else continue
@@ -157,13 +152,13 @@ pub fn Runner.wind_down(edit self) {
   }
 }
 
-fn Runner.update_clock(edit self) -> Duration {
-  @burn_in.advance(Clock.monotonic() - @began)
-  @burn_in.schedule.now
+fn Runner.update_clock(edit self) {
+  @stopwatch.update()
+  @burn_in.advance(@stopwatch.now)
 }
 
 fn Runner.await_response(edit self, node: Size) {
-  _ = @update_clock()
+  @update_clock()
   @burn_in.await_response(node)
 }
 
@@ -216,7 +211,7 @@ fn Runner.start_next(edit self) -> Bool {
   claim after exec.start returned :not_runnable { BurnIn.undo_start called }
   claim after exec.start returned :failed(_) { BurnIn.undo_start called }
 
-  _ = @update_clock()
+  @update_clock()
   if @has_unheard_exit() { return false }
   node = @burn_in.start_next() else return false
 
@@ -289,8 +284,8 @@ fn Runner.listen(edit self, limit: Duration) {
   }
 
   tasks.limit_waits(limit, () => @children.wait())
-  now = @update_clock()
-  held_up = now - replace(edit @listened_at, now) - longest_round
+  @update_clock()
+  holdup = @stopwatch.end_round()
   var writers = Set<Size>(), has_awaited_signal = false
   while not has_been_interrupted() and @children.next() is some(event) {
     if event is :output(node, _) | :error(node, _) { writers.add(node) }
@@ -313,7 +308,7 @@ fn Runner.listen(edit self, limit: Duration) {
     }
   }
 
-  if held_up > 0s { @excuse_writers(writers, held_up) }
+  if holdup is some(held_up) { @excuse_writers(writers, held_up) }
 }
 
 // A child that wrote anything during a holdup may have been blocked on a full pipe. What it wrote
@@ -411,7 +406,8 @@ fn Runner.confirm_exit(edit self, node: Size, reported: Status) -> Status? {
   if reported is not :killed(_) { return reported }
   deadline = (process.killed_at else @burn_in.schedule.now) + time_to_die
   loop {
-    time_left = deadline - @update_clock()
+    @update_clock()
+    time_left = deadline - @stopwatch.now
     match take Exec.take_adopted(process.pid) {
       :ok(child) => {
         @watch(node, take child, exec.StopOptions { after_kill: max(time_left, shortest_wait) })
@@ -488,7 +484,7 @@ fn Runner.check_children(edit self, polled_at: Duration) {
     child = @children.child(node) else continue
     if Exec.has_ended(child) { continue }
 
-    _ = @update_clock()
+    @update_clock()
     match @burn_in.check(node, polled_at) {
       some(:ask_to_exit) => {
         // If the signal can't be sent, the child won't exit, and is then killed as hung.
