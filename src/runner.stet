@@ -6,6 +6,7 @@ import ./burn_in { BurnIn }
 import ./display { Display }
 import ./journal
 import ./nodes { Node, Status, has_missed_deadline }
+import ./processes { Exit, Processes, status_of }
 import ./programs { Program }
 import ./record { Record }
 import ./record_file { RecordFile }
@@ -17,23 +18,10 @@ pub type Runner {
   record: RecordFile?,
   display: Display,
   stopwatch: Stopwatch,
-  // They get no input, so they need no room to queue it.
-  children: Children<Size> = Children<Size>.new(max_queued_bytes: 0),
-  // The end of what each child has written to standard error, which is logged if it fails.
-  errors: Map<Size, List<u8>> = Map(),
-  // The children whose exits haven't been reported yet.
-  processes: Map<Size, ChildProcess> = Map(),
+  processes: Processes = Processes.new(),
 }
 
-type ChildProcess { pid: Int, killed_at: Duration? = none }
-
 const signal_lag = 20ms  // A signal can be noticed later than an exit that it came with.
-const kept_error_bytes = 200
-const time_to_die = 10s  // A child that's still there this long after its kill is given up on.
-
-// By default an exit isn't reported until the child's output is closed, which is never if a process
-// outside its tree keeps it open.
-const stop_options = exec.StopOptions { read_after: 200ms, after_kill: time_to_die }
 
 pub fn Runner.new(
   take burn_in: BurnIn,
@@ -68,12 +56,11 @@ pub fn Runner.save(edit self) {
   }
 }
 
-// Kills any children that are left, and returns what became of each node.
+// Returns what became of each node, once the run has been wound down.
 pub fn Runner.finish(take self) -> List<Node> {
   claim result == old @burn_in.nodes
 
   @display.erase()
-  @children.stop_all()
   (take @burn_in).finish()
 }
 
@@ -86,7 +73,7 @@ pub fn Runner.run(edit self) {
     // Starting a child takes time, so the others are heard between one start and the next.
     has_started = @start_next()
     deadline = if has_started { @burn_in.schedule.now } else { @burn_in.next_deadline() }
-    if deadline is none and @children.is_empty() { return }
+    if deadline is none and @processes.is_empty() { return }
     @display.refresh(@burn_in)
     wake_at = min(deadline else forever, @display.next_refresh() else forever)
 
@@ -108,46 +95,46 @@ fn has_been_interrupted() -> Bool { tasks.is_canceled() }
 // attempt, but one that outlives its kill has to be listed, and known to the next run.
 pub fn Runner.wind_down(edit self) {
   claim before BurnIn.cut_short(rack, node) {
-    last Runner.confirm_exit(_, source) returned some(status)
+    last Processes.remove_if_gone(_, source) returned some(exit)
       and source == node
       and rack.nodes.get(node) is some(ended)
-      and ended.is_cut_short(status)
+      and ended.is_cut_short(exit.status)
   }
 
   claim before BurnIn.end_attempt(rack, node, status) {
-    last Runner.confirm_exit(_, source) returned some(confirmed)
+    last Processes.remove_if_gone(_, source) returned some(confirmed)
       and source == node
-      and status == confirmed
+      and status == confirmed.status
       and rack.nodes.get(node) is some(ended)
       and not ended.is_cut_short(status)
   }
 
-  claim before Runner.confirm_exit(_, node, status) {
+  claim before Processes.remove_if_gone(_, node, status) {
     last Children<Size>.next returned some(:exited(source, run))
       and source == node
       and status == status_of(run)
   }
 
   claim after Children<Size>.next returned some(:exited(node, _)) {
-    Runner.confirm_exit(_, node) called
+    Processes.remove_if_gone(_, node) called
   }
 
-  claim after Runner.confirm_exit(_, node) returned some(_) {
+  claim after Processes.remove_if_gone(_, node) returned some(_) {
     BurnIn.end_attempt(_, node) called or BurnIn.cut_short(_, node) called
   }
 
   @update_clock()
   for node in 0..@burn_in.nodes.size {
-    if @burn_in.nodes[node].phase is not :killing(_) { @kill(node) }
+    if @burn_in.nodes[node].phase is not :killing(_) { @processes.kill(node, @stopwatch.now) }
   }
 
-  while not @children.is_empty() {
-    @children.wait()
+  while not @processes.is_empty() {
+    @processes.wait()
     @update_clock()
-    while @children.next() is some(event) {
+    while @processes.next() is some(event) {
       :exited(node, run) = event else continue
-      status = @confirm_exit(node, status_of(run)) else continue
-      @take_exit(node, status, is_interrupted: true)
+      exit = @confirm_exit(node, status_of(run)) else continue
+      @take_exit(node, exit, is_interrupted: true)
     }
   }
 }
@@ -162,25 +149,14 @@ fn Runner.await_response(edit self, node: Size) {
   @burn_in.await_response(node)
 }
 
-fn Runner.has_unheard_exit(self) -> Bool {
-  for node in 0..@burn_in.nodes.size {
-    if @children.child(node) is some(child) and Exec.has_ended(child) { return true }
-  }
-
-  false
-}
-
 // Returns whether it started a child.
 fn Runner.start_next(edit self) -> Bool {
   // Each child needs an admission of its own.
   claim before exec.start(_, _) { last BurnIn.start_next returned some(_) }
   claim exec.start.calls.size <= 1
 
-  // A child is only started if `confirm_exit` would find it, should it outlive its kill.
-  claim before exec.start(_, _) { Exec.adopt_orphans returned :done }
-
   // A child that has ended may be owed a restart, so no node is admitted until its exit is in.
-  claim before BurnIn.start_next(_) { last Runner.has_unheard_exit returned false }
+  claim before BurnIn.start_next(_) { last Processes.has_unheard_exit returned false }
 
   // It runs the command of the node that was admitted, and is watched as that node's child.
   claim before Program.command(_, position, node) {
@@ -199,8 +175,6 @@ fn Runner.start_next(edit self) -> Bool {
     last BurnIn.start_next returned some(admitted) and key == admitted
   }
 
-  claim after exec.start returned :started(_) { Children<Size>.add called }
-
   // An admission is taken back exactly if that node's child didn't start.
   claim before BurnIn.undo_start(_, node) {
     last BurnIn.start_next returned some(admitted)
@@ -212,31 +186,17 @@ fn Runner.start_next(edit self) -> Bool {
   claim after exec.start returned :failed(_) { BurnIn.undo_start called }
 
   @update_clock()
-  if @has_unheard_exit() { return false }
+  if @processes.has_unheard_exit() { return false }
   node = @burn_in.start_next() else return false
-
-  // In a tree, the child's exit isn't reported until all that it started is gone too.
-  options = exec.Start { output: :pipe, error: :pipe, group: :tree(0s) }
-  started: exec.StartResult = match Exec.adopt_orphans() {
-    :done => exec.start(@program.command(node, @burn_in.nodes[node]), options)
-    :failed(cause) => :failed(cause)
+  @processes.start(node, @program.command(node, @burn_in.nodes[node])) catch e {
+    @burn_in.undo_start(node)
+    @log(node, :not_started(e.reason))
+    return false
   }
 
-  reason: Text = match take started {
-    :started(child) => {
-      @processes[node] = ChildProcess { pid: Exec.pid(child) }
-      @log(node, :started)
-      @watch(node, take child, stop_options)
-      @await_response(node)
-      return true
-    }
-    :not_runnable => "it isn't a program"
-    :failed(cause) => "{cause}"
-  }
-
-  @burn_in.undo_start(node)
-  @log(node, :not_started(reason))
-  false
+  @log(node, :started)
+  @await_response(node)
+  true
 }
 
 // Waits for up to `limit` for news of the children, and acts on it.
@@ -249,23 +209,23 @@ fn Runner.listen(edit self, limit: Duration) {
   claim after Children<Size>.next returned some(:output(node, _)) { BurnIn.hear(_, node) called }
 
   // Each exit is recorded for its own node, with its own status, and none is made up.
-  claim before Runner.confirm_exit(_, node, status) {
+  claim before Processes.remove_if_gone(_, node, status) {
     last Children<Size>.next returned some(:exited(source, run))
       and source == node
       and status == status_of(run)
   }
 
   claim before BurnIn.end_attempt(_, node, status) {
-    last Runner.confirm_exit(_, source) returned some(confirmed)
+    last Processes.remove_if_gone(_, source) returned some(confirmed)
       and source == node
-      and status == confirmed
+      and status == confirmed.status
   }
 
   claim after Children<Size>.next returned some(:exited(node, _)) {
-    Runner.confirm_exit(_, node) called
+    Processes.remove_if_gone(_, node) called
   }
 
-  claim after Runner.confirm_exit(_, node) returned some(_) {
+  claim after Processes.remove_if_gone(_, node) returned some(_) {
     BurnIn.end_attempt(_, node) called or BurnIn.cut_short(_, node) called
   }
 
@@ -277,33 +237,30 @@ fn Runner.listen(edit self, limit: Duration) {
 
   claim before BurnIn.cut_short(rack, node) {
     last has_been_interrupted returned true
-      and last Runner.confirm_exit(_, source) returned some(status)
+      and last Processes.remove_if_gone(_, source) returned some(exit)
       and source == node
       and rack.nodes.get(node) is some(ended)
-      and ended.is_cut_short(status)
+      and ended.is_cut_short(exit.status)
   }
 
-  tasks.limit_waits(limit, () => @children.wait())
+  tasks.limit_waits(limit, () => @processes.wait())
   @update_clock()
   holdup = @stopwatch.end_round()
   var writers = Set<Size>(), has_awaited_signal = false
-  while not has_been_interrupted() and @children.next() is some(event) {
+  while not has_been_interrupted() and @processes.next() is some(event) {
     if event is :output(node, _) | :error(node, _) { writers.add(node) }
     match event {
       :output(node, _) => if @burn_in.hear(node) is some(until) { @log(node, :surging(until)) }
-      :exited(node, run) => if @confirm_exit(node, status_of(run)) is some(status) {
+      :exited(node, run) => if @confirm_exit(node, status_of(run)) is some(exit) {
         // A shutdown may have ended the child, and be about to reach this program.
-        if @burn_in.nodes[node].is_cut_short(status) and not has_awaited_signal {
+        if @burn_in.nodes[node].is_cut_short(exit.status) and not has_awaited_signal {
           _ = tasks.sleep(signal_lag)
           has_awaited_signal = true
         }
 
-        @take_exit(node, status, is_interrupted: has_been_interrupted())
+        @take_exit(node, exit, is_interrupted: has_been_interrupted())
       }
-      :error(node, bytes) => {
-        edit kept = @errors.get_or_insert(node, [])
-        kept = copy (kept + bytes).last_items(kept_error_bytes)
-      }
+      :error(node, bytes) => @processes.keep_errors(node, bytes)
       :writable(_) => {}
     }
   }
@@ -315,136 +272,54 @@ fn Runner.listen(edit self, limit: Duration) {
 // has either just been read, or is still waiting.
 fn Runner.excuse_writers(edit self, just_read: Set<Size>, held_up: Duration) {
   for node in 0..@burn_in.nodes.size {
-    child = @children.child(node) else continue
-    if just_read.has(node) or has_unread(child, :output) or has_unread(child, :error) {
+    if not @burn_in.nodes[node].phase.has_child() { continue }
+    if just_read.has(node)
+        or @processes.peek(node, :output) is :has_unread
+        or @processes.peek(node, :error) is :has_unread {
       @burn_in.excuse(node, held_up)
     }
   }
-}
-
-fn has_unread(child: exec.ChildId, stream: exec.Stream) -> Bool {
-  Exec.stream(child, stream) is some(pipe) and Net.peek(pipe) is :has_input
 }
 
 // Notes whose duration is over. All the output that has been read has to be heard first.
 fn Runner.end_durations(edit self) {
   // A pipe is only called empty if that node's own was just seen to be.
   claim before BurnIn.end_duration(_, node, is_pipe_empty) {
-    last Runner.is_pipe_empty(_, node) returned seen and seen == is_pipe_empty
+    last Processes.peek(_, node, stream) returned seen
+      and stream is :output
+      and (seen is :empty) == is_pipe_empty
   }
 
   for node in 0..@burn_in.nodes.size {
     if @burn_in.nodes[node].is_time_up(@burn_in.schedule.now) {
-      @burn_in.end_duration(node, @is_pipe_empty(node))
+      @burn_in.end_duration(node, is_pipe_empty: @processes.peek(node, :output) is :empty)
     }
   }
 }
 
-// Whether the node's child is seen to have no standard output waiting to be read. If it has ended,
-// its pipe may be gone.
-fn Runner.is_pipe_empty(self, node: Size) -> Bool {
-  claim if result {
-    last Children<Size>.child(_, key) returned some(child)
-      and key == node
-      and last Exec.stream(owner, stream) returned some(pipe)
-      and owner == child
-      and stream is :output
-      and last Net.peek(peeked) returned seen
-      and peeked == pipe
-      and seen is not :has_input
-  }
-
-  child = @children.child(node) else return false
-  Exec.stream(child, :output) is some(pipe) and Net.peek(pipe) is not :has_input
+fn Runner.confirm_exit(edit self, node: Size, reported: Status) -> Exit? {
+  exit = @processes.remove_if_gone(node, reported, edit @stopwatch)
+  @burn_in.advance(@stopwatch.now)
+  exit
 }
 
-// `stop_result` is how a child ended after it was told to stop. That can be an ordinary exit, if it
-// came just ahead of the kill.
-fn status_of(run: exec.RunResult) -> Status {
-  // An exit is only called unseen if neither field has one.
-  claim (result is :never_exited)
-    == (run.status is not :exited(_) | :killed(_)
-      and run.stop_result is not some(:exited(_) | :killed(_)))
-
-  // Otherwise it's reported as it was seen.
-  claim match result {
-    :exited(code) => run.status == :exited(code) or run.stop_result == :exited(code)
-    :killed(signal) => run.status == :killed(signal) or run.stop_result == :killed(signal)
-    :never_exited => true
-  }
-
-  match (run.status, run.stop_result) {
-    (:exited(code), _) | (_, some(:exited(code))) => :exited(code)
-    (:killed(signal), _) | (_, some(:killed(signal))) => :killed(signal)
-    else => :never_exited
-  }
-}
-
-fn Runner.kill(edit self, node: Size) {
-  if edit @processes.get(node) is some(process) { process.killed_at = @burn_in.schedule.now }
-  @children.stop(node)
-}
-
-// Returns how the child ended, or none if it's still there, and will be reported again.
-//
-// The helper that watches a tree only waits a second for a child that it has killed. Then it
-// reports the kill and exits, which leaves the child to this program. So a kill is checked by
-// trying to adopt the child. One that's adopted is watched directly, and its next report is true.
-fn Runner.confirm_exit(edit self, node: Size, reported: Status) -> Status? {
-  // The helper's report of a kill only stands if the child's own process is gone.
-  claim if result is some(:killed(_)) and (old @processes).get(node) is some(process) {
-    last Exec.take_adopted(pid) returned :failed(:missing) and pid == process.pid
-  }
-
-  // No status is made up, and a child that's still there goes on being watched as this node's.
-  claim match result {
-    some(status) => status == reported or (reported is :killed(_) and status is :never_exited)
-    none => any Children<Size>.add(_, key) returned true { key == node }
-  }
-
-  process = @processes.swap_remove(node) else return reported
-  if reported is not :killed(_) { return reported }
-  deadline = (process.killed_at else @burn_in.schedule.now) + time_to_die
-  loop {
-    @update_clock()
-    time_left = deadline - @stopwatch.now
-    match take Exec.take_adopted(process.pid) {
-      :ok(child) => {
-        @watch(node, take child, exec.StopOptions { after_kill: max(time_left, shortest_wait) })
-        @children.stop(node)
-        return none
-      }
-      :failed(:missing) => return reported
-      :failed(_) if time_left <= 0s => return Status.never_exited  // It may still be there.
-      :failed(_) => _ = tasks.uncanceled(forever, () => tasks.sleep(shortest_wait))
-    }
-  }
-}
-
-fn Runner.watch(edit self, node: Size, take child: exec.Child, options: exec.StopOptions) {
-  if not @children.add(node, :started(child), stop: options) {
-    panic("a node has one child at a time")
-  }
-}
-
-fn Runner.take_exit(edit self, node: Size, status: Status, is_interrupted: Bool) {
-  if is_interrupted and @burn_in.nodes[node].is_cut_short(status) {
+fn Runner.take_exit(edit self, node: Size, exit: Exit, is_interrupted: Bool) {
+  if is_interrupted and @burn_in.nodes[node].is_cut_short(exit.status) {
     @burn_in.cut_short(node)
   } else {
-    @end_attempt(node, status)
+    @end_attempt(node, exit)
   }
 }
 
-fn Runner.end_attempt(edit self, node: Size, status: Status) {
+fn Runner.end_attempt(edit self, node: Size, exit: Exit) {
   // Each child's end is saved before it's logged.
   claim before Runner.save(_) { BurnIn.end_attempt called }
   claim Runner.save called
   claim before Runner.log(_, _, _) { Runner.save called }
 
-  @burn_in.end_attempt(node, status)
+  @burn_in.end_attempt(node, exit.status)
   @save() catch e { @log(node, :not_saved(e.unquoted())) }
-  errors = (@errors.swap_remove(node) else []).utf8_lossy()
-  @log(node, :ended(errors.trim().lines().last() else ""))
+  @log(node, :ended(exit.last_error))
 }
 
 fn Runner.check_children(edit self, polled_at: Duration) {
@@ -460,7 +335,8 @@ fn Runner.check_children(edit self, polled_at: Duration) {
   // No child is taken to be silent while it has output that this program hasn't read.
   claim before BurnIn.check(rack, node, alive_at) {
     if rack.nodes.get(node) is some(judged) and has_missed_deadline(judged, alive_at) {
-      judged.phase is :finishing(_, _) or last Runner.is_pipe_empty(_, node) returned true
+      judged.phase is :finishing(_, _)
+        or (last Processes.peek(_, node, stream) returned :empty and stream is :output)
     }
   }
 
@@ -478,21 +354,22 @@ fn Runner.check_children(edit self, polled_at: Duration) {
     if not (@burn_in.nodes[node].next_check() is some(due) and due <= polled_at) { continue }
 
     // One wait may not reach every child that has output, as when it has piled up during a pause.
-    if @burn_in.nodes[node].has_gone_quiet(polled_at) and not @is_pipe_empty(node) { continue }
+    if @burn_in.nodes[node].has_gone_quiet(polled_at)
+        and @processes.peek(node, :output) is not :empty {
+      continue
+    }
 
     // A child that has already ended may not have run the full duration. Its exit is on its way.
-    child = @children.child(node) else continue
-    if Exec.has_ended(child) { continue }
+    if not @processes.is_alive(node) { continue }
 
     @update_clock()
     match @burn_in.check(node, polled_at) {
       some(:ask_to_exit) => {
-        // If the signal can't be sent, the child won't exit, and is then killed as hung.
-        _ = Exec.signal(child, :term, false)
+        @processes.ask_to_exit(node)
         @await_response(node)
       }
       some(:kill) => {
-        @kill(node)
+        @processes.kill(node, @stopwatch.now)
         @log(node, :hung)
       }
       none => {}
