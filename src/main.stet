@@ -33,15 +33,17 @@ claim never uses Node.await_response except [BurnIn.await_response]
 claim never uses BurnIn.excuse except [Runner.excuse_writers]
 claim never uses Node.excuse except [BurnIn.excuse]
 
-// A node is only failed for what its own children did: nothing but a child's end uses up an
-// attempt.
-claim never uses BurnIn.end_attempt except [Runner.listen, Runner.wind_down]
+// A node is only failed for what its own children did. Each step toward using up an attempt has
+// one way in, and the first is an exit that the event loop takes in.
+claim never uses Runner.take_event except [Runner.listen, Runner.wind_down]
+claim never uses Runner.record_attempt except [Runner.take_event]
+claim never uses BurnIn.end_attempt except [Runner.record_attempt]
 claim never uses Node.end_attempt except [BurnIn.end_attempt]
 
 // Nor is a child's power given up in any other way, unless it never started or was cut short.
 claim never uses BurnIn.undo_start except [Runner.start_next]
 claim never uses Node.undo_start except [BurnIn.undo_start]
-claim never uses BurnIn.cut_short except [Runner.listen, Runner.wind_down]
+claim never uses BurnIn.cut_short except [Runner.take_event]
 claim never uses Node.cut_short except [BurnIn.cut_short]
 
 // This program writes nothing but a record, and that's only done as a run begins, or by its Runner.
@@ -55,9 +57,6 @@ claim never uses files except [
 
 claim never uses RecordFile.save except [RecordFile.save_or_undo, Runner.save]
 claim never uses RecordFile.save_or_undo except [prepare_with_record]
-
-// A child's end is only recorded by the function that then saves it.
-claim never uses BurnIn.end_attempt except [Runner.end_attempt]
 
 // Burns in a simulated rack of servers without tripping its breaker.
 type Action =

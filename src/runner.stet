@@ -1,9 +1,10 @@
 // The event loop. It starts, watches and stops the children, as the BurnIn decides.
-import children { Children }
+import children { Children, Event }
 import exec
 import tasks
 import ./burn_in { BurnIn }
 import ./display { Display }
+import ./interruption { Interruption, has_been_interrupted }
 import ./journal
 import ./nodes { Node, Status, has_missed_deadline }
 import ./processes { Exit, Processes, status_of }
@@ -20,8 +21,6 @@ pub type Runner {
   stopwatch: Stopwatch,
   processes: Processes = Processes.new(),
 }
-
-const signal_lag = 20ms  // A signal can be noticed later than an exit that it came with.
 
 pub fn Runner.new(
   take burn_in: BurnIn,
@@ -88,54 +87,21 @@ pub fn Runner.run(edit self) {
   }
 }
 
-// The claims can't name `tasks.is_canceled` itself.
-fn has_been_interrupted() -> Bool { tasks.is_canceled() }
-
 // Kills any children that are left, and waits for their exits. One that's cut short uses no
 // attempt, but one that outlives its kill has to be listed, and known to the next run.
 pub fn Runner.wind_down(edit self) {
-  claim before BurnIn.cut_short(rack, node) {
-    last Processes.remove_if_gone(_, source) returned some(exit)
-      and source == node
-      and rack.nodes.get(node) is some(ended)
-      and ended.is_cut_short(exit.status)
-  }
-
-  claim before BurnIn.end_attempt(rack, node, status) {
-    last Processes.remove_if_gone(_, source) returned some(confirmed)
-      and source == node
-      and status == confirmed.status
-      and rack.nodes.get(node) is some(ended)
-      and not ended.is_cut_short(status)
-  }
-
-  claim before Processes.remove_if_gone(_, node, status) {
-    last Children<Size>.next returned some(:exited(source, run))
-      and source == node
-      and status == status_of(run)
-  }
-
-  claim after Children<Size>.next returned some(:exited(node, _)) {
-    Processes.remove_if_gone(_, node) called
-  }
-
-  claim after Processes.remove_if_gone(_, node) returned some(_) {
-    BurnIn.end_attempt(_, node) called or BurnIn.cut_short(_, node) called
-  }
+  claim before Runner.take_event(_, known) { known is :certain }
 
   @update_clock()
   for node in 0..@burn_in.nodes.size {
     if @burn_in.nodes[node].phase is not :killing(_) { @processes.kill(node, @stopwatch.now) }
   }
 
+  var interruption = Interruption.certain
   while not @processes.is_empty() {
     @processes.wait()
     @update_clock()
-    while @processes.next() is some(event) {
-      :exited(node, run) = event else continue
-      exit = @confirm_exit(node, status_of(run)) else continue
-      @take_exit(node, exit, is_interrupted: true)
-    }
+    while @take_event(edit interruption) is not none {}  // Only exits matter now.
   }
 }
 
@@ -208,64 +174,91 @@ fn Runner.listen(edit self, limit: Duration) {
 
   claim after Children<Size>.next returned some(:output(node, _)) { BurnIn.hear(_, node) called }
 
-  // Each exit is recorded for its own node, with its own status, and none is made up.
+  // An exit is left out exactly if the run has been interrupted, and that cut the child short.
+  claim before BurnIn.cut_short(_, _) { last has_been_interrupted returned true }
+  claim before BurnIn.end_attempt(rack, node, status) {
+    last has_been_interrupted returned false
+      or (rack.nodes.get(node) is some(ended) and not ended.is_cut_short(status))
+  }
+
+  tasks.limit_waits(limit, () => @processes.wait())
+  @update_clock()
+  holdup = @stopwatch.end_round()
+  var writers = Set<Size>(), interruption = Interruption.not_awaited
+  while not has_been_interrupted() and @take_event(edit interruption) is some(event) {
+    if event is :output(node, _) | :error(node, _) { writers.add(node) }
+    match event {
+      :output(node, _) => if @burn_in.hear(node) is some(until) { @log(node, :surging(until)) }
+      :error(node, bytes) => @processes.keep_errors(node, bytes)
+      :exited(_, _) | :writable(_) => {}
+    }
+  }
+
+  if holdup is some(held_up) { @excuse_writers(writers, held_up) }
+}
+
+// Returns the children's next event. If that's an exit, it has been dealt with.
+fn Runner.take_event(edit self, edit interruption: Interruption) -> Event<Size>? {
+  // Each report of an exit is checked, for its own node and with its own status.
+  claim after Children<Size>.next returned some(:exited(node, _)) {
+    Processes.remove_if_gone(_, node) called
+  }
+
   claim before Processes.remove_if_gone(_, node, status) {
     last Children<Size>.next returned some(:exited(source, run))
       and source == node
       and status == status_of(run)
   }
 
-  claim before BurnIn.end_attempt(_, node, status) {
-    last Processes.remove_if_gone(_, source) returned some(confirmed)
-      and source == node
-      and status == confirmed.status
-  }
-
-  claim after Children<Size>.next returned some(:exited(node, _)) {
-    Processes.remove_if_gone(_, node) called
-  }
-
+  // A child that has gone either uses up an attempt or was cut short, and no exit is made up.
   claim after Processes.remove_if_gone(_, node) returned some(_) {
     BurnIn.end_attempt(_, node) called or BurnIn.cut_short(_, node) called
   }
 
-  // An exit is left out exactly if the run has been interrupted, and that cut the child short.
-  claim before BurnIn.end_attempt(rack, node, status) {
-    last has_been_interrupted returned false
-      or (rack.nodes.get(node) is some(ended) and not ended.is_cut_short(status))
+  claim before BurnIn.end_attempt(_, node, status) {
+    last Processes.remove_if_gone(_, source) returned some(exit)
+      and source == node
+      and status == exit.status
   }
 
   claim before BurnIn.cut_short(rack, node) {
-    last has_been_interrupted returned true
-      and last Processes.remove_if_gone(_, source) returned some(exit)
+    last Processes.remove_if_gone(_, source) returned some(exit)
       and source == node
       and rack.nodes.get(node) is some(ended)
       and ended.is_cut_short(exit.status)
   }
 
-  tasks.limit_waits(limit, () => @processes.wait())
-  @update_clock()
-  holdup = @stopwatch.end_round()
-  var writers = Set<Size>(), has_awaited_signal = false
-  while not has_been_interrupted() and @processes.next() is some(event) {
-    if event is :output(node, _) | :error(node, _) { writers.add(node) }
-    match event {
-      :output(node, _) => if @burn_in.hear(node) is some(until) { @log(node, :surging(until)) }
-      :exited(node, run) => if @confirm_exit(node, status_of(run)) is some(exit) {
-        // A shutdown may have ended the child, and be about to reach this program.
-        if @burn_in.nodes[node].is_cut_short(exit.status) and not has_awaited_signal {
-          _ = tasks.sleep(signal_lag)
-          has_awaited_signal = true
-        }
-
-        @take_exit(node, exit, is_interrupted: has_been_interrupted())
-      }
-      :error(node, bytes) => @processes.keep_errors(node, bytes)
-      :writable(_) => {}
+  // Once an interruption is certain, it stays so, and no child that it cut short uses an attempt.
+  claim (interruption is :certain) == (old interruption is :certain)
+  claim before BurnIn.end_attempt(rack, node, status) {
+    if old interruption is :certain {
+      rack.nodes.get(node) is some(ended) and not ended.is_cut_short(status)
     }
   }
 
-  if holdup is some(held_up) { @excuse_writers(writers, held_up) }
+  event = try @processes.next()
+  :exited(node, run) = event else return event
+  gone = @processes.remove_if_gone(node, status_of(run), edit @stopwatch)
+  @burn_in.advance(@stopwatch.now)
+  exit = gone else return event
+  if @burn_in.nodes[node].is_cut_short(exit.status) and interruption.has_come() {
+    @burn_in.cut_short(node)
+  } else {
+    @record_attempt(node, exit)
+  }
+
+  event
+}
+
+fn Runner.record_attempt(edit self, node: Size, exit: Exit) {
+  // Each child's end is saved before it's logged.
+  claim before Runner.save(_) { BurnIn.end_attempt called }
+  claim Runner.save called
+  claim before Runner.log(_, _, _) { Runner.save called }
+
+  @burn_in.end_attempt(node, exit.status)
+  @save() catch e { @log(node, :not_saved(e.unquoted())) }
+  @log(node, :ended(exit.last_error))
 }
 
 // A child that wrote anything during a holdup may have been blocked on a full pipe. What it wrote
@@ -295,31 +288,6 @@ fn Runner.end_durations(edit self) {
       @burn_in.end_duration(node, is_pipe_empty: @processes.peek(node, :output) is :empty)
     }
   }
-}
-
-fn Runner.confirm_exit(edit self, node: Size, reported: Status) -> Exit? {
-  exit = @processes.remove_if_gone(node, reported, edit @stopwatch)
-  @burn_in.advance(@stopwatch.now)
-  exit
-}
-
-fn Runner.take_exit(edit self, node: Size, exit: Exit, is_interrupted: Bool) {
-  if is_interrupted and @burn_in.nodes[node].is_cut_short(exit.status) {
-    @burn_in.cut_short(node)
-  } else {
-    @end_attempt(node, exit)
-  }
-}
-
-fn Runner.end_attempt(edit self, node: Size, exit: Exit) {
-  // Each child's end is saved before it's logged.
-  claim before Runner.save(_) { BurnIn.end_attempt called }
-  claim Runner.save called
-  claim before Runner.log(_, _, _) { Runner.save called }
-
-  @burn_in.end_attempt(node, exit.status)
-  @save() catch e { @log(node, :not_saved(e.unquoted())) }
-  @log(node, :ended(exit.last_error))
 }
 
 fn Runner.check_children(edit self, polled_at: Duration) {
