@@ -4,12 +4,11 @@
 import cli
 import exec
 import io
-import sockets
 import system
 import tasks
-import unix
 import ./burn_in { BurnIn, Server }
 import ./faults { Fault }
+import ./interruption
 import ./nodes { Node, Period, Rules }
 import ./power { Watts }
 import ./programs { Program }
@@ -99,9 +98,6 @@ Run is cli.Cli {
 
 // Why the burn-in can't begin.
 data Refusal { message: Text }
-
-// How long the event loop gets to notice a signal.
-const shutdown_grace = 10s
 
 fn prepare(file: cli.File, options: Run) -> Runner {
   text = io.read_text(file.path()) catch e { fail Refusal { message: e.unquoted() } }
@@ -203,51 +199,42 @@ fn run(file: cli.File, options: Run) -> u8 {
   claim after prepare returned _ { conclude called }
   claim if result == 0 { conclude returned 0 }
 
-  // The closure below can only take the Runner out of an optional.
-  var prepared: Runner? = prepare(file, options) catch refusal { return refuse(refusal.message) }
-
-  // Signals are caught until the list is out, however long that takes.
-  (code, received) = until_stopped(forever, () => {
-    edit orchestrator = prepared else panic("the run has been prepared")
-    _ = until_stopped(shutdown_grace, () => orchestrator.run())
-    tasks.uncanceled(forever, () => conclude(prepared.take() else panic("the run ends once")))
+  var orchestrator = prepare(file, options) catch refusal { return refuse(refusal.message) }
+  (code, received) = interruption.catch_signals(() => {
+    interruption.cancel_at_signal(() => orchestrator.run())
+    tasks.uncanceled(forever, () => conclude(edit orchestrator))
   })
 
-  none = take prepared else panic("the run has ended")
+  orchestrator.finish()
+
+  // Shells expect a program to end by the signal that it received, but lost results matter more.
   if code != 3 and received is some(signal) { Signals.exit_with_signal(signal) }
   code
 }
 
-// Cancels `work` at SIGINT, SIGTERM or SIGHUP, and returns the strongest that came. SIGINT is
-// caught apart from the others, or it would count as a second Ctrl-C after any of them.
-fn until_stopped<R>(grace: Duration, work: fn() -> R) -> (R, unix.SignalKind?) {
-  ((result, other), ctrl_c) =
-    sockets.until_signal([:int], grace, () => sockets.until_signal([:term, :hup], grace, work))
-  (result, if other is some(:term) { other } else { ctrl_c else other })
-}
-
 // Stops the children, saves the record and prints the final list. Returns the exit code.
-fn conclude(take orchestrator: Runner) -> u8 {
+fn conclude(edit orchestrator: Runner) -> u8 {
   // The final list is of all the nodes, and all of it is sent to standard output.
-  claim after Runner.finish returned results {
+  claim after Runner.close returned results {
     any report.final_list(listed) returned _ { listed == results }
   }
 
   claim after report.final_list returned list { io.write_stdout(list) called }
 
   // The last save comes after the last exit, whether or not an earlier one failed.
-  claim before Runner.finish(_) { Runner.wind_down called and Runner.save called }
+  claim before Runner.save(_) { Runner.close never called }
+  claim before Runner.close(_) { Runner.wind_down called and Runner.save called }
   claim after Runner.wind_down returned _ { Runner.save called }
 
   // The exit code is only 0 if every node passed.
   claim if result == 0 {
-    any Runner.finish returned results { results.all(node => node.phase is :passed) }
+    any Runner.close returned results { results.all(node => node.phase is :passed) }
   }
 
   orchestrator.wind_down()
   var unsaved: io.Error? = none
   orchestrator.save() catch e { unsaved = e }
-  results = orchestrator.finish()
+  results = orchestrator.close()
   if unsaved is some(e) { _ = io.report(3, "burn-in: the record wasn't saved: {e}") }
   if print_list(results) and unsaved is none { exit_code(results) } else { 3 }
 }

@@ -55,13 +55,18 @@ pub fn Runner.save(edit self) {
   }
 }
 
-// Returns what became of each node, once the run has been wound down.
-pub fn Runner.finish(take self) -> List<Node> {
+// Returns what became of each node, once the run has been wound down. It lets go of the terminal
+// and the record, since the final list may wait a long time to be read.
+pub fn Runner.close(edit self) -> List<Node> {
   claim result == old @burn_in.nodes
 
   @display.erase()
-  (take @burn_in).finish()
+  @record = none
+  @burn_in.nodes
 }
+
+// A Runner may hold reservations, so it can't just be dropped.
+pub fn Runner.finish(take self) { _ = (take @burn_in).finish() }
 
 // Returns when nothing more can happen, or the task is canceled.
 pub fn Runner.run(edit self) {

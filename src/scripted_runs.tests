@@ -32,7 +32,9 @@ pub fn burn_servers(servers: [Server], breaker: Watts, limits: Rules = rules) ->
   var runner = Runner.new(BurnIn.new(servers, breaker, limits), :simulated(servers.map(_ => [])))
   runner.run()
   tasks.uncanceled(forever, () => runner.wind_down())
+  results = runner.close()
   runner.finish()
+  results
 }
 
 pub fn burn(names: [Text], breaker: Watts, limits: Rules = rules) -> List<Node> {
