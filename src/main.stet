@@ -6,78 +6,22 @@ import exec
 import io
 import system
 import tasks
-import ./burn_in { BurnIn, Server }
+import ./burn_in { BurnIn }
 import ./faults { Fault }
 import ./interruption
-import ./nodes { Node, Period, Rules }
-import ./power { Watts }
-import ./programs { Program }
-import ./rack_file { InvalidRack }
-import ./record { Mismatch, Record, Unusable }
+import ./nodes { Node, Period }
+import ./record { Record, Unusable }
 import ./record_file { RecordFile }
 import ./report
 import ./runner { Runner }
+import ./setup { Run, prepare }
 import ./simulated_node
-
-// There's no other way to start a child than the one that asks for admission.
-claim never uses exec.start except [Runner.start_next]
-
-// Nor is there another way to count a sign of life or an exit than those that have claims.
-claim never uses BurnIn.hear except [Runner.listen]
-claim never uses Node.hear except [BurnIn.hear]
-claim never uses BurnIn.end_duration except [Runner.end_durations]
-claim never uses Node.end_duration except [BurnIn.end_duration]
-claim never uses BurnIn.await_response except [Runner.start_next, Runner.check_children]
-claim never uses Node.await_response except [BurnIn.await_response]
-claim never uses BurnIn.excuse except [Runner.excuse_writers]
-claim never uses Node.excuse except [BurnIn.excuse]
-
-// A node is only failed for what its own children did. Each step toward using up an attempt has
-// one way in, and the first is an exit that the event loop takes in.
-claim never uses Runner.take_event except [Runner.listen, Runner.wind_down]
-claim never uses Runner.record_attempt except [Runner.take_event]
-claim never uses BurnIn.end_attempt except [Runner.record_attempt]
-claim never uses Node.end_attempt except [BurnIn.end_attempt]
-
-// Nor is a child's power given up in any other way, unless it never started or was cut short.
-claim never uses BurnIn.undo_start except [Runner.start_next]
-claim never uses Node.undo_start except [BurnIn.undo_start]
-claim never uses BurnIn.cut_short except [Runner.take_event]
-claim never uses Node.cut_short except [BurnIn.cut_short]
-
-// This program writes nothing but a record, and that's only done as a run begins, or by its Runner.
-claim never uses files except [
-  files.read,
-  exec.start,
-  record_file.open,
-  RecordFile.save,
-  RecordFile.save_or_undo,
-]
-
-claim never uses RecordFile.save except [RecordFile.save_or_undo, Runner.save]
-claim never uses RecordFile.save_or_undo except [prepare_with_record]
 
 // Burns in a simulated rack of servers without tripping its breaker.
 type Action =
   | run(rack: cli.File, Run)    // burn in every node that a CSV file lists
   | report(file: cli.File)      // print the final list from a record, as it was last saved
   | stress(node: Text, Stress)  // play one simulated node, as `run` has each child do
-
-data Run {
-  breaker: Watts,            // the most that the rack may draw
-  duration: Period,          // how long a node has to run, unless the rack file says
-  restarts: Size = 2,        // how often a failed node is restarted
-  hang_after: Period = 30s,  // how long a child may be silent, or take to exit
-  stress: cli.Setting?,      // a stress program to run in place of the simulated nodes
-  record: cli.File?,         // where to save the results, and carry on from if it exists
-  retest: List<Text> = [],   // start this node afresh, whatever its result in the record
-}
-  where retest.is_empty() or record is not none,
-    "--retest needs an existing record, named by --record"
-
-fn Run.rules(self) -> Rules {
-  Rules { duration: @duration, restarts: @restarts, hang_after: @hang_after }
-}
 
 data Stress {
   fault: Fault?,           // how to go wrong: crash@TIME or hang@TIME
@@ -87,110 +31,12 @@ data Stress {
 Action is cli.Cli
 Stress is cli.Cli { fault as "--fault FAULT", heartbeat as "--heartbeat TIME" }
 
-Run is cli.Cli {
-  breaker as "--breaker WATTS"
-  duration as "--duration TIME"
-  hang_after as "--hang-after TIME"
-  stress as "--stress PROGRAM"
-  record as "--record FILE"
-  retest as "--retest NODE"
-}
-
-// Why the burn-in can't begin.
-data Refusal { message: Text }
-
-fn prepare(file: cli.File, options: Run) -> Runner {
-  text = io.read_text(file.path()) catch e { fail Refusal { message: e.unquoted() } }
-  rack = rack_file.parse(text) catch e { fail Refusal { message: "{file.text()}: {e.message}" } }
-  var program = Program.simulated(rack.faults)
-  if options.stress is some(chosen) {
-    // Otherwise a typo here would be reported as a rack of failed nodes.
-    exec.check_exists("{chosen.setting()}") catch e {
-      fail Refusal { message: "can't run {chosen.text()}: {e}" }
-    }
-
-    program = :external(chosen)
-  }
-
-  if options.retest.first_where(name => not rack.servers.any(server => server.name == name))
-      is some(name) {
-    fail Refusal { message: "--retest {name}: it isn't in {file.text()}" }
-  }
-
-  kept_in = options.record else return Runner.new(plan(rack.servers, options), program)
-  prepare_with_record(kept_in.path(), rack.servers, options, program) catch e {
-    fail match e {
-      Refusal(refusal) => refusal
-      io.Error(failure) => Refusal { message: file_problem(failure) }
-      Unusable(why) => Refusal { message: "{kept_in.text()}: {why.message}" }
-      Mismatch(why) => Refusal { message: "{kept_in.text()}: {why.message()}" }
-    }
-  }
-}
-
-fn prepare_with_record(path: Path, rack: [Server], options: Run, program: Program) -> Runner {
-  // Nothing is saved unless the record and the rack have both been accepted. What's saved then has
-  // the histories that were carried over and each node's duration, and the run doesn't begin
-  // without it.
-  claim before RecordFile.save_or_undo(_, saved) {
-    last plan(planned, _) returned _
-      and saved.entries.map(entry => entry.name) == planned.map(server => server.name)
-      and saved.entries.map(entry => entry.history) == planned.map(server => server.history)
-      and saved.entries.map(entry => entry.duration else saved.rules.duration)
-        == planned.map(server => server.duration else options.duration)
-  }
-
-  claim before plan(planned, _) {
-    last RecordFile.last_saved returned none
-      or (last Record.carry_on returned carried and carried == planned)
-  }
-
-  claim if succeeds { RecordFile.save_or_undo returned _ }
-  claim before Runner.new(_, _, kept_in) { kept_in is not none }
-
-  var file = record_file.open(path)
-  servers = match file.last_saved() {
-    some(saved) => saved.carry_on(rack, options.rules(), program.as_typed(), options.retest)
-    none if options.retest.is_empty() => copy rack
-    none => fail Refusal {
-      message: "--retest needs an existing record, and there's no {path.display()}",
-    }
-  }
-
-  // This save comes after every other refusal, and before any child starts.
-  burn_in = plan(servers, options)
-  file.save_or_undo(Record.of(burn_in.rules, burn_in.nodes, program.as_typed())) catch e {
-    _ = burn_in.finish()
-    fail e
-  }
-
-  Runner.new(take burn_in, program, take file)
-}
-
-fn file_problem(failure: io.Error) -> Text {
-  // A record that was missing only exists by its first save if another run has created it.
-  if failure.reason is :busy | :exists {
-    "{failure.path}: another run is using it"
-  } else {
-    failure.unquoted()
-  }
-}
-
-fn plan(servers: [Server], options: Run) -> BurnIn {
-  // Each node runs for its own duration if it has one, and otherwise for --duration.
-  claim if succeeds {
-    result.nodes.map(node => node.rules.duration)
-      == servers.map(server => server.duration else options.duration)
-  }
-
-  breaker = options.breaker
-  BurnIn.new(servers, breaker, options.rules()) catch e {
-    fail Refusal {
-      message: match e {
-        :too_much_at_idle => "the rack draws over {breaker} W when it's idle"
-        :never_fits(name) => "{name} would take the rack over {breaker} W, even with the rest idle"
-      },
-    }
+fn main() -> u8 {
+  action = cli.read<Action>("burn-in") catch e { return cli.report(e) }
+  match action {
+    :run(file, options) => run(file, options)
+    :report(file) => show_record(file)
+    :stress(node, options) => simulated_node.stress(node, options.heartbeat, options.fault)
   }
 }
 
@@ -279,11 +125,45 @@ fn exit_code(results: [Node]) -> u8 {
   if report.count(results, :passed) == results.size { 0 } else { 1 }
 }
 
-fn main() -> u8 {
-  action = cli.read<Action>("burn-in") catch e { return cli.report(e) }
-  match action {
-    :run(file, options) => run(file, options)
-    :report(file) => show_record(file)
-    :stress(node, options) => simulated_node.stress(node, options.heartbeat, options.fault)
-  }
-}
+// The claims below are about the whole program.
+
+// There's no other way to start a child than the one that asks for admission.
+claim never uses exec.start except [Runner.start_next]
+
+// Nor is there another way to count a sign of life or an exit than those that have claims.
+claim never uses BurnIn.hear except [Runner.listen]
+claim never uses Node.hear except [BurnIn.hear]
+claim never uses BurnIn.end_duration except [Runner.end_durations]
+claim never uses Node.end_duration except [BurnIn.end_duration]
+claim never uses BurnIn.await_response except [Runner.start_next, Runner.check_children]
+claim never uses Node.await_response except [BurnIn.await_response]
+claim never uses BurnIn.excuse except [Runner.excuse_writers]
+claim never uses Node.excuse except [BurnIn.excuse]
+
+// A node is only failed for what its own children did. Each step toward using up an attempt has
+// one way in, and the first is an exit that the event loop takes in.
+claim never uses Runner.take_event except [Runner.listen, Runner.wind_down]
+claim never uses Runner.record_attempt except [Runner.take_event]
+claim never uses BurnIn.end_attempt except [Runner.record_attempt]
+claim never uses Node.end_attempt except [BurnIn.end_attempt]
+
+// Nor is a child's power given up in any other way, unless it never started or was cut short.
+claim never uses BurnIn.undo_start except [Runner.start_next]
+claim never uses Node.undo_start except [BurnIn.undo_start]
+claim never uses BurnIn.cut_short except [Runner.take_event]
+claim never uses Node.cut_short except [BurnIn.cut_short]
+
+// This program writes nothing but a record, and that's only done as a run begins, or by its Runner.
+claim never uses files except [
+  files.read,
+  exec.start,
+  record_file.open,
+  RecordFile.save,
+  RecordFile.save_or_undo,
+]
+
+claim never uses RecordFile.save except [RecordFile.save_or_undo, Runner.save]
+claim never uses RecordFile.save_or_undo except [setup.open_record]
+
+// The Runner only lets go of its record after the last save.
+claim never uses Runner.close except [conclude]

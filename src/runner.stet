@@ -6,7 +6,7 @@ import ./burn_in { BurnIn }
 import ./display { Display }
 import ./interruption { Interruption, has_been_interrupted }
 import ./journal
-import ./nodes { Node, Status, has_missed_deadline }
+import ./nodes { Node, has_missed_deadline }
 import ./processes { Exit, Processes, status_of }
 import ./programs { Program }
 import ./record { Record }

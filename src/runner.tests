@@ -6,7 +6,7 @@ import unix { FakeTerminal }
 import ./burn_in { Server }
 import ./child_scripts { Gaps, chatters, exits, full_run, hangs, healthy, heartbeats, prints_after }
 import ./fake_ports { PausingClock, SlowClock }
-import ./nodes { Rules }
+import ./nodes { Rules, Status }
 import ./scripted_runs {
   burn, burn_servers, healthy_children, plan, rules, server, short_run, starts, statuses,
 }
