@@ -75,7 +75,8 @@ pub fn Processes.next(edit self) -> Event<Size>? { @children.next() }
 
 pub fn Processes.keep_errors(edit self, node: Size, bytes: [u8]) {
   edit note = @notes.get(node) else panic("each child has a note")
-  note.errors = copy (note.errors + bytes).last_items(kept_error_bytes)
+  note.errors.extend(bytes.last_items(kept_error_bytes))
+  note.errors = copy note.errors.last_items(kept_error_bytes)
 }
 
 // Whether some child has ended, though `wait` hasn't found that yet.
