@@ -1,6 +1,7 @@
 // burn-in run RACK --breaker WATTS --duration TIME [OPTIONS]
 // burn-in report FILE
 // burn-in stress NODE [OPTIONS]
+import children { Children }
 import cli
 import exec
 import io
@@ -10,6 +11,7 @@ import ./burn_in { BurnIn }
 import ./faults { Fault }
 import ./interruption
 import ./nodes { Node, Period }
+import ./processes { Processes }
 import ./record { Record, Unusable }
 import ./record_file { RecordFile }
 import ./report
@@ -128,9 +130,10 @@ fn exit_code(results: [Node]) -> u8 {
 // The claims below are about the whole program.
 
 // There's no other way to start a child than the one that asks for admission.
-claim never uses exec.start except [Runner.start_next]
+claim never uses Processes.start except [Runner.start_next]
+claim never uses exec.start except [Processes.start]
 
-// Nor is there another way to count a sign of life or an exit than those that have claims.
+// Nor is there another way to count a sign of life or a holdup than those that have claims.
 claim never uses BurnIn.hear except [Runner.listen]
 claim never uses Node.hear except [BurnIn.hear]
 claim never uses BurnIn.end_duration except [Runner.end_durations]
@@ -147,7 +150,11 @@ claim never uses Runner.record_attempt except [Runner.take_event]
 claim never uses BurnIn.end_attempt except [Runner.record_attempt]
 claim never uses Node.end_attempt except [BurnIn.end_attempt]
 
-// Nor is a child's power given up in any other way, unless it never started or was cut short.
+// No exit is taken from the children anywhere else, where it could be dropped.
+claim never uses Children.next except [Runner.take_event]
+claim never uses Processes.remove_if_gone except [Runner.take_event]
+
+// A child's power is given up in no other way, unless it never started or was cut short.
 claim never uses BurnIn.undo_start except [Runner.start_next]
 claim never uses Node.undo_start except [BurnIn.undo_start]
 claim never uses BurnIn.cut_short except [Runner.take_event]
